@@ -1,0 +1,21 @@
+# Notes
+
+## Open questions about the spec
+- **Does "reproduces the entire present-day valley" include ages?** We take it that it does. A guess
+  wins when every square has the same patch, of the same age, or is equally bare.
+- **How can any guess but the true one win?** It couldn't if patches never died, since the landing
+  would always be the oldest. So a high flood tears out the patches on the banks, and can erase the
+  difference between two landings.
+- **How does a game end?** The spec doesn't say. The player gets one report, since with unlimited
+  tries she'd never need a survey. Trying guesses is free.
+
+## Rules that must always hold
+1. A survey never lies. It gives the true age of the patch in whole years, or says the square is bare.
+2. My guesses spread by the very rules that the true history did, so the truth fits every survey.
+3. If my report reproduces today's valley I win, even from another landing. Otherwise I don't.
+4. I get three new surveys and no more, and I'm never charged for one that's refused.
+5. The weed never appears from nowhere, never grows in the river or a wood, and only a high flood
+   removes it.
+6. Every valley can be won without luck: the surveys that I have are enough to tell apart the
+   histories that fit.
+7. The screen gives nothing away about the truth, beyond the surveys, until I've reported.
