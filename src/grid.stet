@@ -26,8 +26,18 @@ pub fn place_at(column: Int, row: Int) -> Place? {
 }
 
 // Every square, in reading order.
-pub const places: List<Place> =
-  List.filled_by(area, index => { Place { column: index % width, row: index / width } })
+pub const places: List<Place> = List.filled_by(area, index => place_with_index(index))
+
+pub fn place_with_index(index: Size) -> Place {
+  require index < area
+
+  claim result.index() == index
+  claim every place: Place {
+    if place.index() == index { place == result }
+  }
+
+  Place { column: index % width, row: index / width }
+}
 
 // The square's position in `places`.
 pub fn Place.index(self) -> Size { @row * width + @column }

@@ -1,0 +1,152 @@
+// The rules of spread. The true history and the player's guesses both go through `weed_at`.
+import ./calendar { Age, When, Year }
+import ./grid { Direction, Place }
+import ./valley { Route, Valley }
+
+// The mower drops seed this many squares further along its route.
+pub const mower_carry = 5
+
+const creep_directions: List<Direction> = [:north, :east, :south, :west]
+
+// A later landing wouldn't have had the time to get all over the valley.
+pub const last_landing_year = 2022
+pub type LandingYear = Int where calendar.first_year <= it <= last_landing_year
+
+// The weed comes ashore in winter.
+pub data Landing { place: Place, year: LandingYear }
+
+pub fn Landing.when(self) -> When { When { year: @year, season: :winter } }
+
+// For each square, the year in which its patch took root, or none if it's bare.
+pub data Weed { rooted: [Year?; grid.area] }
+
+pub const no_weed = Weed { rooted: [none; grid.area] }
+
+pub fn Weed.at(self, place: Place) -> Year? { @rooted[place.index()] }
+pub fn Weed.patch_count(self) -> Size { @rooted.count(year => year is not none) }
+
+// How old the square's patch will be today, if it lasts.
+pub fn Weed.age(self, place: Place) -> Age? { calendar.age_today(try @at(place)) }
+
+// A patch sets seed from the year after it took root.
+pub fn Weed.is_seeding(self, place: Place, year: Year) -> Bool {
+  @at(place) is some(rooted) and rooted < year
+}
+
+// Where this season would take the seed of a patch at `from`, whether or not it can grow there.
+pub fn destinations(valley: Valley, when: When, from: Place) -> List<Place> {
+  record = valley.record(when.year)
+  match when.season {
+    :spring => washed_to(valley, when.year, from)
+    :summer => listed(mown_to(record.route, from))
+    :autumn => listed(from.moved(record.wind.toward, record.wind.carry))
+    :winter => creep_directions.filter_map(direction => from.moved(direction, 1))
+  }
+}
+
+fn listed(place: Place?) -> List<Place> {
+  if place is some(only) { [only] } else { [] }
+}
+
+// A flood leaves seed downstream on both sides of the river, as far from the water as it began.
+fn washed_to(valley: Valley, year: Year, from: Place) -> List<Place> {
+  if not valley.is_flooded(from, year) { return [] }
+
+  column = grid.Column.of(from.column + valley.record(year).flood.carry) else return []
+  distance = valley.land.distance_to_river(from)
+  north_row = valley.land.river[column]
+  [Place { column, row: north_row - distance }, Place { column, row: north_row + 1 + distance }]
+}
+
+fn mown_to(route: Route, from: Place) -> Place? { route.get((try route.find(from)) + mower_carry) }
+
+// A high flood tears out whatever grows on the banks, though it still carries off the seed.
+pub fn is_torn_out(valley: Valley, when: When, place: Place) -> Bool {
+  when.season == :spring
+    and valley.record(when.year).flood.level == :high
+    and valley.land.terrain(place) == :bank
+}
+
+// Returns the weed as it is after one more season.
+pub fn advance(valley: Valley, weed: Weed, when: When) -> Weed {
+  // A patch stays, and keeps its age, unless it's torn out. Otherwise a square gets a new patch
+  // just when it can grow one and a patch that was already seeding reaches it.
+  claim every place: Place {
+    if weed.at(place) is not none and not is_torn_out(valley, when, place) {
+      result.at(place) == weed.at(place)
+    } else if valley.land.terrain(place).can_grow and is_reached(valley, weed, when, place) {
+      result.at(place) == some(when.year)
+    } else {
+      result.at(place) is none
+    }
+  }
+
+  has_seed = fallen_seed(valley, weed, when)
+  var next = no_weed
+  for index in 0..grid.area {
+    invariant every done: Place {
+      if done.index() < index {
+        next.at(done) == next_patch(valley, when, done, weed.at(done), has_seed[done.index()])
+      }
+    }
+
+    place = grid.place_with_index(index)
+    next.rooted[index] = next_patch(valley, when, place, weed.at(place), has_seed[index])
+  }
+
+  next
+}
+
+fn next_patch(valley: Valley, when: When, place: Place, patch: Year?, has_seed: Bool) -> Year? {
+  if patch is not none and not is_torn_out(valley, when, place) { return patch }
+  if has_seed and valley.land.terrain(place).can_grow { when.year } else { none }
+}
+
+spec fn is_reached(valley: Valley, weed: Weed, when: When, place: Place) -> Bool {
+  any from in grid.places {
+    weed.is_seeding(from, when.year) and destinations(valley, when, from).has(place)
+  }
+}
+
+fn fallen_seed(valley: Valley, weed: Weed, when: When) -> [Bool; grid.area] {
+  claim every place: Place {
+    result[place.index()] == is_reached(valley, weed, when, place)
+  }
+
+  var has_seed = [false; grid.area]
+  for from in grid.places {
+    if not weed.is_seeding(from, when.year) { continue }
+    for to in destinations(valley, when, from) { has_seed[to.index()] = true }
+  }
+
+  has_seed
+}
+
+// Runs a landing forward to the end of a season.
+pub fn weed_at(valley: Valley, landing: Landing, until: When) -> Weed {
+  // Nothing is older than the landing, or grows before its time.
+  claim every place: Place {
+    if result.at(place) is some(rooted) { landing.year <= rooted <= until.year }
+  }
+
+  // The weed never spreads into the river or a wood.
+  claim every place: Place {
+    if result.at(place) is not none {
+      place == landing.place or valley.land.terrain(place).can_grow
+    }
+  }
+
+  if until.index() < landing.when().index() { return no_weed }
+
+  var weed = no_weed
+  weed.rooted[landing.place.index()] = landing.year
+  for index in landing.when().index() + 1..until.index() + 1 {
+    weed = advance(valley, weed, calendar.seasons[index])
+  }
+
+  weed
+}
+
+pub fn weed_today(valley: Valley, landing: Landing) -> Weed {
+  weed_at(valley, landing, calendar.today)
+}
