@@ -11,6 +11,7 @@ const creep_directions: List<Direction> = [:north, :east, :south, :west]
 // A later landing wouldn't have had the time to get all over the valley.
 pub const last_landing_year = 2022
 pub type LandingYear = Int where calendar.first_year <= it <= last_landing_year
+pub const landing_years: List<LandingYear> = [2019, 2020, 2021, 2022]
 
 // The weed comes ashore in winter.
 pub data Landing { place: Place, year: LandingYear }

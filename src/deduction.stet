@@ -1,0 +1,38 @@
+// What can be worked out from the records and the surveys alone. Nothing here sees the truth.
+import ./grid
+import ./spread { Landing, Weed }
+import ./survey { Survey }
+import ./valley { Valley }
+
+// Today's valley for each landing that the player could pick.
+pub fn all_outcomes(valley: Valley) -> List<Weed> {
+  all_landings(valley).map(landing => spread.weed_today(valley, landing))
+}
+
+pub fn all_landings(valley: Valley) -> List<Landing> {
+  shore = grid.places.filter(place => valley.land.terrain(place).is_floodplain)
+  shore.flat_map(place => spread.landing_years.map(year => Landing { place, year }))
+}
+
+// The outcomes that agree with every survey. Landings with the same outcome count once, since
+// they win or lose together.
+pub fn fitting(outcomes: [Weed], surveys: [Survey]) -> List<Weed> {
+  claim every today: Weed {
+    result.has(today) == (outcomes.has(today) and survey.fits(today, surveys))
+  }
+
+  var found = List<Weed>()
+  for today in outcomes {
+    if survey.fits(today, surveys) { found.push_unique(today) }
+  }
+
+  found
+}
+
+// A survey of a square where two histories differ rules out at least one of them, whatever it
+// finds.
+pub proof fn a_survey_decides(one: Weed, other: Weed, found: Survey) {
+  require one.age(found.place) != other.age(found.place)
+
+  claim found.judge(one) != :agrees or found.judge(other) != :agrees
+}

@@ -1,0 +1,79 @@
+// Deals a puzzle: a valley, a true landing, and surveys that leave a few histories open.
+import random
+import ./calendar
+import ./deduction
+import ./grid { Place }
+import ./inquiry { Inquiry }
+import ./spread { Landing, Weed }
+import ./valley { Valley }
+
+// The same number always gives the same puzzle.
+pub type ValleyNumber = u32
+
+// A survey where two histories differ rules one out, so three can always tell four apart.
+const fewest_histories = 3
+const most_histories = inquiry.survey_allowance + 1
+
+// The weed is all over the valley, but there's still bare ground to reason from.
+const fewest_patches = 150
+const most_patches = 255
+
+// A valley that has no puzzle in this many tries is dropped for the next one.
+const tries_per_valley = 200
+
+pub fn deal(number: ValleyNumber) -> Inquiry {
+  // The opening surveys leave more than one history, but no more than the player can tell apart.
+  claim 2
+    <= deduction.fitting(deduction.all_outcomes(result.valley), result.surveys).size
+    <= result.surveys_left() + 1
+
+  var rng = random.new(number)
+  loop {
+    drawn = valley.generate(edit rng)
+    outcomes = deduction.all_outcomes(drawn)
+    for _ in 0..tries_per_valley {
+      proposal = propose(drawn, edit rng) else continue
+      histories = deduction.fitting(outcomes, proposal.surveys).size
+      if fewest_histories <= histories <= most_histories { return proposal }
+    }
+  }
+}
+
+fn propose(valley: Valley, edit rng: random.Rng) -> Inquiry? {
+  claim if result is some(proposal) { proposal.valley == valley and proposal.surveys_left() == 3 }
+
+  source = try rng.choice(deduction.all_landings(valley))
+  today = spread.weed_today(valley, source)
+  if not fewest_patches <= today.patch_count() <= most_patches { return none }
+
+  Inquiry.new(valley, source, try opening_squares(valley, source, today, edit rng))
+}
+
+// The oldest patch that's shown is only two or three years younger than the landing, which gives
+// the player a short trail to follow back. The rest are younger or bare, and test what she finds.
+fn opening_squares(
+  valley: Valley,
+  source: Landing,
+  today: Weed,
+  edit rng: random.Rng,
+) -> List<Place>? {
+  old_age = calendar.age_today(source.year) - rng.between(2, 3)
+  wanted_ages: List<Int?> = [old_age, old_age - 1, rng.below(old_age), rng.below(2), none, none]
+
+  var chosen = List<Place>()
+  for age in wanted_ages {
+    choices = grid.places.filter(place => {
+      valley.land.terrain(place).can_grow
+        and today.age(place) == age
+        and chosen.all(other => are_apart(place, other))
+    })
+
+    chosen.push(try rng.choice(choices))
+  }
+
+  chosen
+}
+
+fn are_apart(a: Place, b: Place) -> Bool {
+  (a.column - b.column).abs() + (a.row - b.row).abs() >= 4
+}
