@@ -6,7 +6,8 @@ import io
 import screen_io { ScreenIo }
 import terminal
 import extra/term_ui as ui
-import ./app { App, ValleyNumber }
+import ./app { App }
+import ./puzzle { ValleyNumber }
 import ./view
 
 // Where the Weed Came Ashore: work out where and when an invasive plant reached the valley.

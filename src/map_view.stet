@@ -1,8 +1,10 @@
 // Draws the map. Each square is two cells wide, and can be read without its colors.
 import extra/tui { Frame, Style }
 import ./app { App }
-import ./grid { Place }
+import ./calendar { When }
+import ./grid { Direction, Place }
 import ./land { Terrain }
+import ./valley { Route, Valley }
 
 // The row numbers are to the left of the squares, and the column letters above them.
 const margin = 3
@@ -50,4 +52,29 @@ fn axis_style(has_cursor: Bool) -> Style {
   if has_cursor { cursor_style } else { Style { dim: true } }
 }
 
-fn tile_at(app: App, place: Place) -> Tile { ground_tile(app.land.terrain(place)) }
+fn tile_at(app: App, place: Place) -> Tile { season_tile(app.inquiry.valley, app.when, place) }
+
+// The ground, with the season's flood, mower or wind drawn over it.
+fn season_tile(valley: Valley, when: When, place: Place) -> Tile {
+  ground = ground_tile(valley.land.terrain(place))
+  record = valley.record(when.year)
+  match when.season {
+    :spring if valley.is_flooded(place, when.year) => {
+      Tile { ..ground, right: '~', style: colored(123, 31) }
+    }
+    :summer if mower_arrow(record.route, place) is some(arrow) => {
+      Tile { ..ground, right: arrow, style: colored(230, 94) }
+    }
+    :autumn if place.row % 2 == 0 and (place.column + place.row) % 4 == 0 => {
+      style = Style { ..ground.style, color: :numbered(252) }
+      Tile { ..ground, right: record.wind.toward.arrow, style }
+    }
+    else => ground
+  }
+}
+
+// Returns none if the square isn't on the route.
+fn mower_arrow(route: Route, place: Place) -> Char? {
+  next = route.get((try route.find(place)) + 1) else return '•'
+  Direction.all.first_where(direction => place.moved(direction, 1) == next)?.arrow
+}

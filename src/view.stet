@@ -2,8 +2,11 @@
 import extra/term_ui as ui
 import extra/tui { Style }
 import ./app { App }
+import ./calendar
+import ./captions
 import ./grid { Direction }
 import ./map_view
+import ./side_panel
 
 const screen_columns = 80
 const screen_rows = 24
@@ -30,14 +33,20 @@ pub fn show(edit app: App) {
 fn draw_game(app: App) {
   ui.column(width: :fixed(screen_columns), height: :fixed(screen_rows), () => {
     ui.label(" Where the Weed Came Ashore · valley {app.number}", style: Style { reverse: true })
-    ui.canvas(width: :fixed(map_view.columns), height: :fixed(map_view.rows), (edit frame) => {
-      map_view.draw(edit frame, app)
+    ui.row(height: :fill, gap: 1, () => {
+      ui.column(width: :fixed(map_view.columns), () => map_with_captions(app))
+      ui.column(width: :fill, () => side_panel.show(app))
     })
 
-    ui.label("{app.cursor.name()} {app.land.terrain(app.cursor).name}")
-    ui.spacer()
-    ui.label("arrows move  q quit")
+    ui.label(captions.season_line(app), style: Style { bold: true })
+    ui.label("arrows move  , . season  t today")
+    ui.label("q quit")
   })
+}
+
+fn map_with_captions(app: App) {
+  ui.canvas(height: :fixed(map_view.rows), (edit frame) => map_view.draw(edit frame, app))
+  ui.label(captions.cursor_line(app))
 }
 
 fn handle_keys(edit app: App) {
@@ -45,5 +54,8 @@ fn handle_keys(edit app: App) {
     if ui.is_pressed(arrow) or ui.is_pressed(:char(letter)) { app.move_cursor(direction) }
   }
 
+  if ui.is_pressed(:char('.')) or ui.is_pressed(:char(' ')) { app.step_forward() }
+  if ui.is_pressed(:char(',')) or ui.is_pressed(:backspace) { app.step_back() }
+  if ui.is_pressed(:char('t')) { app.go_to(calendar.today) }
   if ui.is_pressed(:char('q')) { ui.quit() }
 }

@@ -28,3 +28,11 @@ test "a small terminal is asked to grow" {
   var player = Player.new(each((79, 24), (80, 23)))
   expect player.press("").contains("at least 80 by 24")
 }
+
+test "the seasons step back and forth, and stop at both ends" {
+  expect screen_after(". ").contains("Today, the last day of 2026.")
+  expect screen_after(",").contains("Autumn 2026: the wind blows seed")
+  expect screen_after(",".repeat(40)).contains("Spring 2019:")
+  expect screen_after(",".repeat(40) + ". .").contains("Winter 2019:")
+  expect screen_after(",,,t").contains("Today")
+}
