@@ -3,6 +3,7 @@ import ./calendar { When }
 import ./grid { Direction, Place }
 import ./inquiry { Inquiry }
 import ./puzzle { ValleyNumber }
+import ./spread { Landing, LandingYear, Weed }
 
 // Picks a number that's short enough to pass on to a friend.
 pub fn random_valley() -> ValleyNumber { u32(1 + Random.below(99_999)) }
@@ -13,6 +14,12 @@ pub type App {
   pub readonly cursor: Place = Place { column: grid.width / 2, row: grid.height / 2 },
   // The season that the map shows.
   pub readonly when: When = calendar.today,
+  pub readonly is_playing: Bool = false,
+  pub readonly guess: Landing? = none,
+  // The year of the guess, or of the next one if there's none yet.
+  pub readonly landing_year: LandingYear = 2020,
+  // A message for the player, which lasts until her next key.
+  pub notice: Text = "",
 }
 
 pub fn App.new(number: ValleyNumber) -> App { App { number, inquiry: puzzle.deal(number) } }
@@ -21,7 +28,43 @@ pub fn App.move_cursor(edit self, direction: Direction) {
   if @cursor.moved(direction, 1) is some(next) { @cursor = next }
 }
 
-pub fn App.go_to(edit self, when: When) { @when = when }
+// The guess's weed at the end of a season.
+pub fn App.weed_at(self, when: When) -> Weed {
+  spread.weed_at(@inquiry.valley, @guess else return spread.no_weed, when)
+}
+
+pub fn App.go_to(edit self, when: When) {
+  @when = when
+  @is_playing = false
+}
 
 pub fn App.step_forward(edit self) { @go_to(@when.next() else @when) }
 pub fn App.step_back(edit self) { @go_to(@when.previous() else @when) }
+
+// Playing from today starts again at the landing.
+pub fn App.toggle_play(edit self) {
+  if @when == calendar.today { @go_to(@guess?.when() else calendar.start) }
+  @is_playing = not @is_playing
+}
+
+pub fn App.play_one_season(edit self) {
+  @step_forward()
+  @is_playing = @when != calendar.today
+}
+
+pub fn App.land_at(edit self, place: Place) {
+  if @inquiry.landing_refusal(place) is some(refusal) { return @notice.add(refusal.message) }
+
+  landing = Landing { place, year: @landing_year }
+  @guess = landing
+  @go_to(landing.when())
+}
+
+// The guess keeps its place, and starts again in the new year.
+pub fn App.shift_year(edit self, years: i8) {
+  @landing_year = LandingYear.of(@landing_year + years) else return @notice.add(
+    "The weed landed between {calendar.first_year} and {spread.last_landing_year}."
+  )
+
+  if @guess is some(landing) { @land_at(landing.place) }
+}

@@ -8,6 +8,12 @@ pub fn cursor_line(app: App) -> Text {
   "{app.cursor.name()} {app.inquiry.valley.land.terrain(app.cursor).name}"
 }
 
+pub fn guess_line(app: App) -> Text {
+  landing = app.guess else return "No guess yet. Enter lands one in {app.landing_year}."
+  patches = app.weed_at(app.when).patch_count().with_noun("patch", "patches")
+  "Guess: {landing.place.name()} in {landing.year}, {patches}"
+}
+
 // Says what happened in the season that the map shows.
 pub fn season_line(app: App) -> Text {
   year = app.when.year
@@ -17,6 +23,9 @@ pub fn season_line(app: App) -> Text {
     :summer => "Summer {year}: the mower drops seed {spread.mower_carry} further along its route."
     :autumn => "Autumn {year}: the wind blows seed {record.wind.carry} {record.wind.toward.name}."
     :winter if app.when == calendar.today => "Today, the last day of {year}."
+    :winter if app.guess is some(landing) and landing.year == year => {
+      "Winter {year}: the weed comes ashore at {landing.place.name()}. Space steps on, and p plays."
+    }
     :winter => "Winter {year}: roots creep one square north, south, east and west."
   }
 }

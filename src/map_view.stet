@@ -1,9 +1,10 @@
 // Draws the map. Each square is two cells wide, and can be read without its colors.
 import extra/tui { Frame, Style }
 import ./app { App }
-import ./calendar { When }
+import ./calendar { Age, When }
 import ./grid { Direction, Place }
 import ./land { Terrain }
+import ./spread { Weed }
 import ./valley { Route, Valley }
 
 // The row numbers are to the left of the squares, and the column letters above them.
@@ -28,10 +29,22 @@ table ground_tile(terrain: Terrain) -> Tile {
 
 const cursor_style = Style { color: :numbered(226), background: :numbered(16), reverse: true }
 
+// Older patches are darker.
+const patch_colors: [u8; calendar.year_count] = [225, 218, 212, 205, 163, 126, 90, 54]
+
+// What the tiles need, worked out once for the whole map.
+data Scene { now: Weed, before: Weed }
+
+fn Scene.new(app: App) -> Scene {
+  before = if app.when.previous() is some(when) { app.weed_at(when) } else { spread.no_weed }
+  Scene { now: app.weed_at(app.when), before }
+}
+
 pub fn draw(edit frame: Frame, app: App) {
   draw_axes(edit frame, app.cursor)
+  scene = Scene.new(app)
   for place in grid.places {
-    tile = tile_at(app, place)
+    tile = tile_at(app, scene, place)
     style = if place == app.cursor { cursor_style } else { tile.style }
     frame.put(margin + 2 * place.column, 1 + place.row, "{tile.left}{tile.right}", style)
   }
@@ -52,7 +65,19 @@ fn axis_style(has_cursor: Bool) -> Style {
   if has_cursor { cursor_style } else { Style { dim: true } }
 }
 
-fn tile_at(app: App, place: Place) -> Tile { season_tile(app.inquiry.valley, app.when, place) }
+fn tile_at(app: App, scene: Scene, place: Place) -> Tile {
+  var tile = season_tile(app.inquiry.valley, app.when, place)
+  if scene.now.age(place) is some(age) {
+    tile.left = age_digit(age)
+    tile.style = colored(if age < 4 { 16 } else { 231 }, patch_colors[age])
+    if app.when != calendar.today and scene.before.age(place) != age { tile.right = '+' }
+  }
+
+  if app.guess?.place == place { tile.right = '@' }
+  tile
+}
+
+fn age_digit(age: Age) -> Char { Char(u8(Int('0') + age)) }
 
 // The ground, with the season's flood, mower or wind drawn over it.
 fn season_tile(valley: Valley, when: When, place: Place) -> Tile {

@@ -16,8 +16,9 @@ pub fn show(app: App) {
 // records.
 fn record_row(app: App, year: Year) {
   record = app.inquiry.valley.record(year)
+  landing_mark = if year == app.landing_year { '@' } else { ' ' }
   cells: List<(Season, Text)> = [
-    (:winter, "{year}  {calendar.age_today(year)} "),
+    (:winter, "{year}{landing_mark} {calendar.age_today(year)} "),
     (:spring, flood_text(record.flood).pad_end(6)),
     (:summer, route_text(record.route).pad_end(7)),
     (:autumn, "{record.wind.toward.letters.pad_end(2)} {record.wind.carry}"),

@@ -10,6 +10,7 @@ import ./side_panel
 
 const screen_columns = 80
 const screen_rows = 24
+const time_per_season = 150ms
 
 const cursor_keys: List<(tui.Key, Char, Direction)> = [
   (:left, 'h', :west),
@@ -28,6 +29,7 @@ pub fn show(edit app: App) {
   })
 
   handle_keys(edit app)
+  if app.is_playing and ui.every("play", time_per_season) { app.play_one_season() }
 }
 
 fn draw_game(app: App) {
@@ -38,8 +40,8 @@ fn draw_game(app: App) {
       ui.column(width: :fill, () => side_panel.show(app))
     })
 
-    ui.label(captions.season_line(app), style: Style { bold: true })
-    ui.label("arrows move  , . season  t today")
+    status_line(app)
+    ui.label("arrows move  Enter land here  [ ] landing year  , . season  p play  t today")
     ui.label("q quit")
   })
 }
@@ -47,13 +49,31 @@ fn draw_game(app: App) {
 fn map_with_captions(app: App) {
   ui.canvas(height: :fixed(map_view.rows), (edit frame) => map_view.draw(edit frame, app))
   ui.label(captions.cursor_line(app))
+  ui.label(captions.guess_line(app))
+}
+
+fn status_line(app: App) {
+  if app.notice.is_empty() {
+    return ui.label(captions.season_line(app), style: Style { bold: true })
+  }
+
+  ui.label(app.notice, style: Style { color: :yellow, bold: true })
 }
 
 fn handle_keys(edit app: App) {
+  ui.intercept_keys(_ => {
+    app.notice.clear()
+    false
+  })
+
   for (arrow, letter, direction) in cursor_keys {
     if ui.is_pressed(arrow) or ui.is_pressed(:char(letter)) { app.move_cursor(direction) }
   }
 
+  if ui.is_pressed(:enter) { app.land_at(app.cursor) }
+  if ui.is_pressed(:char('[')) { app.shift_year(-1) }
+  if ui.is_pressed(:char(']')) { app.shift_year(1) }
+  if ui.is_pressed(:char('p')) { app.toggle_play() }
   if ui.is_pressed(:char('.')) or ui.is_pressed(:char(' ')) { app.step_forward() }
   if ui.is_pressed(:char(',')) or ui.is_pressed(:backspace) { app.step_back() }
   if ui.is_pressed(:char('t')) { app.go_to(calendar.today) }

@@ -1,4 +1,5 @@
 // These tests play the game through its keys, with no terminal.
+import ./fixtures { square }
 
 type Player { app: App, session: ui.Session }
 
@@ -10,6 +11,31 @@ fn Player.new(size: (Int, Int) = (80, 24)) -> Player {
 fn Player.press(edit self, keys: Str) -> Text {
   @session.send_keys(keys, uses_alt: false)
   @session.render((edit provider) => with ui.View = edit provider { show(edit @app) }).text()
+}
+
+// Walks the cursor to a square, and then types these keys.
+fn Player.press_at(edit self, name: Str, keys: Str) -> Text {
+  (from, to) = (@app.cursor, square(name))
+  across = (if to.column < from.column { "h" } else { "l" }).repeat((to.column - from.column).abs())
+  down = (if to.row < from.row { "k" } else { "j" }).repeat((to.row - from.row).abs())
+  @press(across + down + keys)
+}
+
+// Lets this many beats of playing go by.
+fn Player.wait(edit self, beats: Size) -> Text {
+  for _ in 0..beats {
+    @session.advance(time_per_season)
+    _ = @press("")
+  }
+
+  @press("")
+}
+
+// The two characters that the map shows for a square.
+fn tile(screen: Str, name: Str) -> Text {
+  place = square(name)
+  cells = screen.lines()[2 + place.row].pad_end(80).char_list()
+  "{cells[3 + 2 * place.column]}{cells[4 + 2 * place.column]}"
 }
 
 fn screen_after(keys: Str) -> Text {
@@ -35,4 +61,42 @@ test "the seasons step back and forth, and stop at both ends" {
   expect screen_after(",".repeat(40)).contains("Spring 2019:")
   expect screen_after(",".repeat(40) + ". .").contains("Winter 2019:")
   expect screen_after(",,,t").contains("Today")
+}
+
+// In valley 1, the spring of 2021 is dry, and its autumn wind blows 5 east.
+test "a guess lands, and spreads as it's stepped forward" {
+  var player = Player.new()
+  landed = player.press_at("B6", "\r")
+  expect landed.contains("Guess: B6 in 2020, 1 patch") and tile(landed, "B6") == "6@"
+  expect landed.contains("Winter 2020: the weed comes ashore at B6.")
+  expect tile(player.press(".."), "G6") == ". "
+  expect tile(player.press("."), "G6") == "5+"
+  expect tile(player.press("."), "G6") == "5 "
+  expect tile(player.press(",,"), "G6") == ". "
+}
+
+test "a landing off the floodplain is refused, and the guess is kept" {
+  var player = Player.new()
+  _ = player.press("\r")
+  refused = player.press_at(each("M1", "M11"), "\r")
+  expect refused.contains("came ashore on a bank") and refused.contains("Guess: M9 in 2020")
+  expect not player.press("h").contains("came ashore on a bank")
+}
+
+test "changing the year lands the guess again, within the years that are open" {
+  expect screen_after("]").contains("Enter lands one in 2021")
+  expect screen_after("\rlt]").contains("Guess: M9 in 2021, 1 patch")
+  expect screen_after("\r]]]").contains("Guess: M9 in 2022")
+  expect screen_after("\r[[").contains("between 2019 and 2022")
+}
+
+test "playing runs to today, can be paused, and starts again from the landing" {
+  var player = Player.new()
+  _ = player.press("\rp")
+  expect player.wait(2).contains("Summer 2021")
+  _ = player.press("p")
+  expect player.wait(2).contains("Summer 2021")
+  _ = player.press("p")
+  expect player.wait(30).contains("Today") and not player.app.is_playing
+  expect player.press("p").contains("Winter 2020")
 }
