@@ -1,16 +1,25 @@
 // The state of the interface, and what the player can do to it.
 import ./calendar { When }
+import ./deduction
 import ./grid { Direction, Place }
 import ./inquiry { Inquiry }
 import ./puzzle { ValleyNumber }
 import ./spread { Landing, LandingYear, Weed }
+import ./survey { Survey, Verdict }
 
 // Picks a number that's short enough to pass on to a friend.
 pub fn random_valley() -> ValleyNumber { u32(1 + Random.below(99_999)) }
 
+// What can't be taken back, and so is asked about first.
+pub type Action = survey(Place)
+
+pub type Dialog = confirm(Action)
+
 pub type App {
   pub readonly number: ValleyNumber,
   pub readonly inquiry: Inquiry,
+  // How many different valleys still fit the surveys.
+  pub readonly open_histories: Size,
   pub readonly cursor: Place = Place { column: grid.width / 2, row: grid.height / 2 },
   // The season that the map shows.
   pub readonly when: When = calendar.today,
@@ -20,9 +29,17 @@ pub type App {
   pub readonly landing_year: LandingYear = 2020,
   // A message for the player, which lasts until her next key.
   pub notice: Text = "",
+  pub dialog: Dialog? = none,
 }
 
-pub fn App.new(number: ValleyNumber) -> App { App { number, inquiry: puzzle.deal(number) } }
+pub fn App.new(number: ValleyNumber) -> App {
+  dealt = puzzle.deal(number)
+  App { number, inquiry: dealt, open_histories: count_histories(dealt) }
+}
+
+fn count_histories(inquiry: Inquiry) -> Size {
+  deduction.fitting(deduction.all_outcomes(inquiry.valley), inquiry.surveys).size
+}
 
 pub fn App.move_cursor(edit self, direction: Direction) {
   if @cursor.moved(direction, 1) is some(next) { @cursor = next }
@@ -31,6 +48,12 @@ pub fn App.move_cursor(edit self, direction: Direction) {
 // The guess's weed at the end of a season.
 pub fn App.weed_at(self, when: When) -> Weed {
   spread.weed_at(@inquiry.valley, @guess else return spread.no_weed, when)
+}
+
+// How the guess measures up to a survey, as far as it has been run.
+pub fn App.verdict(self, found: Survey) -> Verdict? {
+  if @guess is none { return none }
+  found.judge_so_far(@weed_at(@when), @weed_at(calendar.today), @when)
 }
 
 pub fn App.go_to(edit self, when: When) {
@@ -67,4 +90,25 @@ pub fn App.shift_year(edit self, years: i8) {
   )
 
   if @guess is some(landing) { @land_at(landing.place) }
+}
+
+pub fn App.ask_to_survey(edit self) {
+  if @inquiry.survey_refusal(@cursor) is some(refusal) { return @notice.add(refusal.message) }
+  @dialog = :confirm(:survey(@cursor))
+}
+
+pub fn App.carry_out(edit self, action: Action) {
+  @dialog = none
+  match action {
+    :survey(place) => @survey(place)
+  }
+}
+
+fn App.survey(edit self, place: Place) {
+  found = @inquiry.survey(place) catch refusal { return @notice.add(refusal.message) }
+  remaining = count_histories(@inquiry)
+  ruled_out = @open_histories - remaining
+  @open_histories = remaining
+  @notice = "Survey of {place.name()}: {survey.age_words(found.age)}. "
+    + "That rules out {ruled_out.with_noun("history", "histories")}."
 }

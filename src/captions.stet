@@ -2,16 +2,33 @@
 import ./app { App }
 import ./calendar
 import ./spread
+import ./survey
 import ./valley { Flood }
 
+pub fn progress_line(app: App) -> Text {
+  histories = app.open_histories.with_noun("history fits", "histories fit")
+  "{histories} · {app.inquiry.surveys_left().with_noun("survey", "surveys")} left"
+}
+
 pub fn cursor_line(app: App) -> Text {
-  "{app.cursor.name()} {app.inquiry.valley.land.terrain(app.cursor).name}"
+  var line = "{app.cursor.name()} {app.inquiry.valley.land.terrain(app.cursor).name}"
+  if app.inquiry.survey_at(app.cursor) is some(found) {
+    line.add(" · survey: {survey.age_words(found.age)}")
+  }
+
+  if app.guess is not none {
+    line.add(" · guess: {survey.age_words(app.weed_at(app.when).age(app.cursor))}")
+  }
+
+  line
 }
 
 pub fn guess_line(app: App) -> Text {
   landing = app.guess else return "No guess yet. Enter lands one in {app.landing_year}."
   patches = app.weed_at(app.when).patch_count().with_noun("patch", "patches")
-  "Guess: {landing.place.name()} in {landing.year}, {patches}"
+  surveys = app.inquiry.surveys
+  agreeing = surveys.count(found => app.verdict(found) == :agrees)
+  "Guess: {landing.place.name()} in {landing.year}, {patches}, fits {agreeing} of {surveys.size}"
 }
 
 // Says what happened in the season that the map shows.

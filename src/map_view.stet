@@ -5,6 +5,7 @@ import ./calendar { Age, When }
 import ./grid { Direction, Place }
 import ./land { Terrain }
 import ./spread { Weed }
+import ./survey { Survey, Verdict }
 import ./valley { Route, Valley }
 
 // The row numbers are to the left of the squares, and the column letters above them.
@@ -29,8 +30,8 @@ table ground_tile(terrain: Terrain) -> Tile {
 
 const cursor_style = Style { color: :numbered(226), background: :numbered(16), reverse: true }
 
-// Older patches are darker.
-const patch_colors: [u8; calendar.year_count] = [225, 218, 212, 205, 163, 126, 90, 54]
+// Older patches are brighter, and all are darker than the surveys.
+const patch_colors: [u8; calendar.year_count] = [53, 54, 91, 127, 128, 164, 165, 201]
 
 // What the tiles need, worked out once for the whole map.
 data Scene { now: Weed, before: Weed }
@@ -66,10 +67,12 @@ fn axis_style(has_cursor: Bool) -> Style {
 }
 
 fn tile_at(app: App, scene: Scene, place: Place) -> Tile {
+  if app.inquiry.survey_at(place) is some(found) { return survey_tile(found, app.verdict(found)) }
+
   var tile = season_tile(app.inquiry.valley, app.when, place)
   if scene.now.age(place) is some(age) {
     tile.left = age_digit(age)
-    tile.style = colored(if age < 4 { 16 } else { 231 }, patch_colors[age])
+    tile.style = colored(if age < 2 { 182 } else { 231 }, patch_colors[age])
     if app.when != calendar.today and scene.before.age(place) != age { tile.right = '+' }
   }
 
@@ -77,7 +80,17 @@ fn tile_at(app: App, scene: Scene, place: Place) -> Tile {
   tile
 }
 
-fn age_digit(age: Age) -> Char { Char(u8(Int('0') + age)) }
+fn survey_tile(found: Survey, verdict: Verdict?) -> Tile {
+  (right, style) = match verdict {
+    none => ('?', colored(16, 231))
+    some(:agrees) => ('✓', colored(16, 46))
+    some(_) => ('✗', colored(16, 208))
+  }
+
+  Tile { left: age_digit(found.age), right, style: Style { ..style, bold: true } }
+}
+
+fn age_digit(age: Age?) -> Char { Char(u8(Int('0') + (age else return '-'))) }
 
 // The ground, with the season's flood, mower or wind drawn over it.
 fn season_tile(valley: Valley, when: When, place: Place) -> Tile {

@@ -1,5 +1,5 @@
 // What a survey found, and how a guess measures up to it.
-import ./calendar { Age }
+import ./calendar { Age, When }
 import ./grid { Place }
 import ./spread { Weed }
 
@@ -28,6 +28,28 @@ pub fn Survey.judge(self, today: Weed) -> Verdict {
   }
 }
 
+// The last season in which the surveyed patch could have taken root. A bare square has to stay so
+// until today.
+pub fn Survey.deadline(self) -> When {
+  When { year: calendar.this_year - (@age else 0), season: :winter }
+}
+
+// Judges a history that has been run as far as `when`, where it has reached `now`. There's no
+// verdict until the square has the patch that it will keep, or the surveyed one is overdue.
+pub fn Survey.judge_so_far(self, now: Weed, today: Weed, when: When) -> Verdict? {
+  // Stepping on never changes a verdict, and by today there always is one.
+  claim result is none or result == some(@judge(today))
+  claim if when == calendar.today { result is not none }
+
+  has_lasting_patch = now.at(@place) is not none and now.at(@place) == today.at(@place)
+  if has_lasting_patch or when.index() >= @deadline().index() { @judge(today) } else { none }
+}
+
+pub fn age_words(age: Age?) -> Text {
+  years = age else return "bare"
+  years.with_noun("year", "years")
+}
+
 pub fn fits(today: Weed, surveys: [Survey]) -> Bool {
   surveys.all(survey => survey.judge(today) == :agrees)
 }
@@ -42,4 +64,15 @@ test "a verdict says which way the guess is wrong" {
   ages: List<Age?> = [none, 2, 3, 4]
   expect ages.map(age => Survey { place, age }.judge(weed))
     == [:extra, :too_old, :agrees, :too_young]
+}
+
+test "a verdict waits for a lasting patch, or for the end of the surveyed patch's year" {
+  found = Survey { place: grid.places[0], age: 3 }
+  var early = spread.no_weed
+  early.rooted[0] = 2021
+  (autumn, winter) = (When { year: 2023, season: :autumn }, When { year: 2023, season: :winter })
+  expect found.judge_so_far(early, early, autumn) == :too_old
+  expect found.judge_so_far(early, spread.no_weed, autumn) is none  // A flood will tear it out.
+  expect found.judge_so_far(spread.no_weed, spread.no_weed, autumn) is none
+  expect found.judge_so_far(spread.no_weed, spread.no_weed, winter) == :missing
 }

@@ -4,6 +4,7 @@ import extra/tui { Style }
 import ./app { App }
 import ./calendar
 import ./captions
+import ./dialogs
 import ./grid { Direction }
 import ./map_view
 import ./side_panel
@@ -29,12 +30,13 @@ pub fn show(edit app: App) {
   })
 
   handle_keys(edit app)
+  dialogs.show(edit app)
   if app.is_playing and ui.every("play", time_per_season) { app.play_one_season() }
 }
 
 fn draw_game(app: App) {
   ui.column(width: :fixed(screen_columns), height: :fixed(screen_rows), () => {
-    ui.label(" Where the Weed Came Ashore · valley {app.number}", style: Style { reverse: true })
+    title_bar(app)
     ui.row(height: :fill, gap: 1, () => {
       ui.column(width: :fixed(map_view.columns), () => map_with_captions(app))
       ui.column(width: :fill, () => side_panel.show(app))
@@ -42,7 +44,14 @@ fn draw_game(app: App) {
 
     status_line(app)
     ui.label("arrows move  Enter land here  [ ] landing year  , . season  p play  t today")
-    ui.label("q quit")
+    ui.label("s survey  q quit")
+  })
+}
+
+fn title_bar(app: App) {
+  ui.row(style: Style { reverse: true }, () => {
+    ui.label("Where the Weed Came Ashore · {app.number}", width: :fill)
+    ui.label(captions.progress_line(app))
   })
 }
 
@@ -77,5 +86,6 @@ fn handle_keys(edit app: App) {
   if ui.is_pressed(:char('.')) or ui.is_pressed(:char(' ')) { app.step_forward() }
   if ui.is_pressed(:char(',')) or ui.is_pressed(:backspace) { app.step_back() }
   if ui.is_pressed(:char('t')) { app.go_to(calendar.today) }
+  if ui.is_pressed(:char('s')) { app.ask_to_survey() }
   if ui.is_pressed(:char('q')) { ui.quit() }
 }

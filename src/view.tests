@@ -100,3 +100,33 @@ test "playing runs to today, can be paused, and starts again from the landing" {
   expect player.wait(30).contains("Today") and not player.app.is_playing
   expect player.press("p").contains("Winter 2020")
 }
+
+test "each survey is marked once the guess has settled it" {
+  var player = Player.new()
+  found = player.app.inquiry.surveys[0]
+  name = found.place.name()
+  age = found.age else panic("the first survey is of an old patch")
+  expect tile(player.press(""), name) == "{age}?"
+  expect tile(player.press_at("A12", "]]\r"), name) == "{age}?"
+
+  today = player.press("t")
+  expect not today.contains("?")
+  for index, each_survey in player.app.inquiry.surveys {
+    guessed = player.app.weed_at(calendar.today).age(each_survey.place)
+    mark = if guessed == each_survey.age { "✓" } else { "✗" }
+    expect tile(today, each_survey.place.name()).ends_with(mark)
+    expect today.lines()[12 + index].char_list()[69] == mark.char_list()[0]
+  }
+}
+
+test "a survey is asked about first, and only y spends it" {
+  expect screen_after("s").contains("Survey M9?")
+  expect screen_after(each("sn", "s\x1bh", "ss\rn")).contains("3 surveys left")
+  expect screen_after("sy").contains("2 surveys left") and screen_after("sy").contains("7 M9")
+}
+
+test "a survey that can't be made says why" {
+  expect screen_after("sys").contains("already been surveyed")
+  expect screen_after("jjs").contains("Nothing grows there")
+  expect screen_after("sylsylsyls").contains("no surveys left")
+}
