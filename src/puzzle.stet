@@ -49,16 +49,17 @@ fn propose(valley: Valley, edit rng: random.Rng) -> Inquiry? {
   Inquiry.new(valley, source, try opening_squares(valley, source, today, edit rng))
 }
 
-// The oldest patch that's shown is only two or three years younger than the landing, which gives
-// the player a short trail to follow back. The rest are younger or bare, and test what she finds.
+// The oldest patch that's shown is at least three years old, and at most three years younger than
+// the landing, which gives the player a short trail to follow back. The rest are younger or bare,
+// and test what she finds.
 fn opening_squares(
   valley: Valley,
   source: Landing,
   today: Weed,
   edit rng: random.Rng,
 ) -> List<Place>? {
-  old_age = calendar.age_today(source.year) - rng.between(2, 3)
-  wanted_ages: List<Int?> = [old_age, old_age - 1, rng.below(old_age), rng.below(2), none, none]
+  old_age = max(calendar.age_today(source.year) - rng.between(2, 3), 3)
+  wanted_ages: List<Int?> = [old_age, old_age - 1, rng.between(1, 2), rng.below(2), none, none]
 
   var chosen = List<Place>()
   for age in wanted_ages {

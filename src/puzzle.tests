@@ -31,7 +31,7 @@ test "a careful player always wins, and needs a survey to be sure" {
 
   source = played.revealed_source() else panic("she has reported")
   expect spread.weed_today(played.valley, source).patch_count() >= 150
-  expect played.opening_count == 6
+  expect played.opening_count == 6 and played.surveys[0].age is some(age) and age >= 3
 }
 
 test "the same number deals the same puzzle, and another number a different one" {

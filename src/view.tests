@@ -107,7 +107,7 @@ test "each survey is marked once the guess has settled it" {
   name = found.place.name()
   age = found.age else panic("the first survey is of an old patch")
   expect tile(player.press(""), name) == "{age}?"
-  expect tile(player.press_at("A12", "]]\r"), name) == "{age}?"
+  expect tile(player.press_at("A12", "\r"), name) == "{age}?"
 
   today = player.press("t")
   expect not today.contains("?")
