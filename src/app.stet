@@ -15,6 +15,12 @@ pub type Action = survey(Place)
 
 pub type Dialog = confirm(Action)
 
+pub type Slot = a | b
+
+pub fn Slot.other(self) -> Slot {
+  if self == :a { :b } else { :a }
+}
+
 pub type App {
   pub readonly number: ValleyNumber,
   pub readonly inquiry: Inquiry,
@@ -24,7 +30,12 @@ pub type App {
   // The season that the map shows.
   pub readonly when: When = calendar.today,
   pub readonly is_playing: Bool = false,
+  // The player has two guesses, A and B. The map shows `guess`, which is the one that `slot` names.
   pub readonly guess: Landing? = none,
+  pub readonly other_guess: Landing? = none,
+  pub readonly slot: Slot = :a,
+  // Whether the map shows where the two differ today.
+  pub readonly is_comparing: Bool = false,
   // The year of the guess, or of the next one if there's none yet.
   pub readonly landing_year: LandingYear = 2020,
   // A message for the player, which lasts until her next key.
@@ -50,6 +61,12 @@ pub fn App.weed_at(self, when: When) -> Weed {
   spread.weed_at(@inquiry.valley, @guess else return spread.no_weed, when)
 }
 
+pub fn App.other_weed_today(self) -> Weed {
+  spread.weed_today(@inquiry.valley, @other_guess else return spread.no_weed)
+}
+
+pub fn App.title(self, slot: Slot) -> Text { "Guess {slot.name.upper_ascii()}" }
+
 // How the guess measures up to a survey, as far as it has been run.
 pub fn App.verdict(self, found: Survey) -> Verdict? {
   if @guess is none { return none }
@@ -59,6 +76,7 @@ pub fn App.verdict(self, found: Survey) -> Verdict? {
 pub fn App.go_to(edit self, when: When) {
   @when = when
   @is_playing = false
+  @is_comparing = false
 }
 
 pub fn App.step_forward(edit self) { @go_to(@when.next() else @when) }
@@ -90,6 +108,23 @@ pub fn App.shift_year(edit self, years: i8) {
   )
 
   if @guess is some(landing) { @land_at(landing.place) }
+}
+
+// The season stays as it is, so that the player can flick between the two.
+pub fn App.switch_guess(edit self) {
+  swap(edit @guess, edit @other_guess)
+  @slot = @slot.other()
+  if @guess is some(landing) { @landing_year = landing.year }
+}
+
+pub fn App.toggle_comparing(edit self) {
+  if @guess is none or @other_guess is none {
+    return @notice.add("Comparing takes two guesses. Tab switches between A and B.")
+  }
+
+  was_comparing = @is_comparing
+  @go_to(calendar.today)
+  @is_comparing = not was_comparing
 }
 
 pub fn App.ask_to_survey(edit self) {

@@ -1,6 +1,7 @@
 // The lines of text below the map.
 import ./app { App }
 import ./calendar
+import ./grid
 import ./spread
 import ./survey
 import ./valley { Flood }
@@ -24,11 +25,28 @@ pub fn cursor_line(app: App) -> Text {
 }
 
 pub fn guess_line(app: App) -> Text {
-  landing = app.guess else return "No guess yet. Enter lands one in {app.landing_year}."
+  title = app.title(app.slot)
+  landing = app.guess else return "{title}: none yet. Enter lands one in {app.landing_year}."
   patches = app.weed_at(app.when).patch_count().with_noun("patch", "patches")
   surveys = app.inquiry.surveys
   agreeing = surveys.count(found => app.verdict(found) == :agrees)
-  "Guess: {landing.place.name()} in {landing.year}, {patches}, fits {agreeing} of {surveys.size}"
+  "{title}: {landing.place.name()} in {landing.year}, {patches}, fits {agreeing} of {surveys.size}"
+}
+
+// Names the other guess, so that the player needn't switch to remember it.
+pub fn other_guess_hint(app: App) -> Text {
+  title = app.title(app.slot.other())
+  landing = app.other_guess else return title
+  "{title} ({landing.place.name()} {landing.year})"
+}
+
+pub fn comparison_line(app: App) -> Text {
+  (today, other) = (app.weed_at(calendar.today), app.other_weed_today())
+  differences = grid.places.count(place => today.age(place) != other.age(place))
+  if differences == 0 { return "The two leave the same valley today." }
+
+  "They differ in {differences.with_noun("square", "squares")}. Each shows the age in "
+    + "{app.title(app.slot)}, then in {app.title(app.slot.other())}."
 }
 
 // Says what happened in the season that the map shows.

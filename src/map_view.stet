@@ -34,11 +34,11 @@ const cursor_style = Style { color: :numbered(226), background: :numbered(16), r
 const patch_colors: [u8; calendar.year_count] = [53, 54, 91, 127, 128, 164, 165, 201]
 
 // What the tiles need, worked out once for the whole map.
-data Scene { now: Weed, before: Weed }
+data Scene { now: Weed, before: Weed, other_today: Weed }
 
 fn Scene.new(app: App) -> Scene {
   before = if app.when.previous() is some(when) { app.weed_at(when) } else { spread.no_weed }
-  Scene { now: app.weed_at(app.when), before }
+  Scene { now: app.weed_at(app.when), before, other_today: app.other_weed_today() }
 }
 
 pub fn draw(edit frame: Frame, app: App) {
@@ -70,6 +70,10 @@ fn tile_at(app: App, scene: Scene, place: Place) -> Tile {
   if app.inquiry.survey_at(place) is some(found) { return survey_tile(found, app.verdict(found)) }
 
   var tile = season_tile(app.inquiry.valley, app.when, place)
+  if app.is_comparing {
+    return comparison_tile(scene.now.age(place), scene.other_today.age(place)) else tile
+  }
+
   if scene.now.age(place) is some(age) {
     tile.left = age_digit(age)
     tile.style = colored(if age < 2 { 182 } else { 231 }, patch_colors[age])
@@ -78,6 +82,15 @@ fn tile_at(app: App, scene: Scene, place: Place) -> Tile {
 
   if app.guess?.place == place { tile.right = '@' }
   tile
+}
+
+// Returns none if neither guess has a patch here.
+fn comparison_tile(age: Age?, other_age: Age?) -> Tile? {
+  if age == other_age {
+    return Tile { left: age_digit(try age), style: colored(96, 53) }
+  }
+
+  Tile { left: age_digit(age), right: age_digit(other_age), style: colored(16, 117) }
 }
 
 fn survey_tile(found: Survey, verdict: Verdict?) -> Tile {

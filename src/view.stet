@@ -44,7 +44,7 @@ fn draw_game(app: App) {
 
     status_line(app)
     ui.label("arrows move  Enter land here  [ ] landing year  , . season  p play  t today")
-    ui.label("s survey  q quit")
+    ui.label("Tab {captions.other_guess_hint(app)}  c compare  s survey  q quit")
   })
 }
 
@@ -62,11 +62,12 @@ fn map_with_captions(app: App) {
 }
 
 fn status_line(app: App) {
-  if app.notice.is_empty() {
-    return ui.label(captions.season_line(app), style: Style { bold: true })
+  if not app.notice.is_empty() {
+    return ui.label(app.notice, style: Style { color: :yellow, bold: true })
   }
 
-  ui.label(app.notice, style: Style { color: :yellow, bold: true })
+  line = if app.is_comparing { captions.comparison_line(app) } else { captions.season_line(app) }
+  ui.label(line, style: Style { bold: true })
 }
 
 fn handle_keys(edit app: App) {
@@ -86,6 +87,8 @@ fn handle_keys(edit app: App) {
   if ui.is_pressed(:char('.')) or ui.is_pressed(:char(' ')) { app.step_forward() }
   if ui.is_pressed(:char(',')) or ui.is_pressed(:backspace) { app.step_back() }
   if ui.is_pressed(:char('t')) { app.go_to(calendar.today) }
+  if ui.is_pressed(:tab) { app.switch_guess() }
+  if ui.is_pressed(:char('c')) { app.toggle_comparing() }
   if ui.is_pressed(:char('s')) { app.ask_to_survey() }
   if ui.is_pressed(:char('q')) { ui.quit() }
 }

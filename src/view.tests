@@ -67,7 +67,7 @@ test "the seasons step back and forth, and stop at both ends" {
 test "a guess lands, and spreads as it's stepped forward" {
   var player = Player.new()
   landed = player.press_at("B6", "\r")
-  expect landed.contains("Guess: B6 in 2020, 1 patch") and tile(landed, "B6") == "6@"
+  expect landed.contains("Guess A: B6 in 2020, 1 patch") and tile(landed, "B6") == "6@"
   expect landed.contains("Winter 2020: the weed comes ashore at B6.")
   expect tile(player.press(".."), "G6") == ". "
   expect tile(player.press("."), "G6") == "5+"
@@ -79,14 +79,14 @@ test "a landing off the floodplain is refused, and the guess is kept" {
   var player = Player.new()
   _ = player.press("\r")
   refused = player.press_at(each("M1", "M11"), "\r")
-  expect refused.contains("came ashore on a bank") and refused.contains("Guess: M9 in 2020")
+  expect refused.contains("came ashore on a bank") and refused.contains("Guess A: M9 in 2020")
   expect not player.press("h").contains("came ashore on a bank")
 }
 
 test "changing the year lands the guess again, within the years that are open" {
   expect screen_after("]").contains("Enter lands one in 2021")
-  expect screen_after("\rlt]").contains("Guess: M9 in 2021, 1 patch")
-  expect screen_after("\r]]]").contains("Guess: M9 in 2022")
+  expect screen_after("\rlt]").contains("Guess A: M9 in 2021, 1 patch")
+  expect screen_after("\r]]]").contains("Guess A: M9 in 2022")
   expect screen_after("\r[[").contains("between 2019 and 2022")
 }
 
@@ -129,4 +129,21 @@ test "a survey that can't be made says why" {
   expect screen_after("sys").contains("already been surveyed")
   expect screen_after("jjs").contains("Nothing grows there")
   expect screen_after("sylsylsyls").contains("no surveys left")
+}
+
+test "Tab switches between two guesses, and each keeps its own year" {
+  expect screen_after("\r\t").contains("Guess B: none yet")
+  expect screen_after("\r\t]l\r").contains("Guess B: N9 in 2021")
+  expect screen_after("\r\t]l\r").contains("Tab Guess A (M9 2020)")
+  expect screen_after("\r\t]l\r\t[").contains("Guess A: M9 in 2019")
+}
+
+test "comparing shows both ages wherever the two guesses differ today" {
+  expect screen_after("\rc").contains("Comparing takes two guesses")
+  expect screen_after("\r\t\rc").contains("The two leave the same valley today.")
+
+  compared = screen_after("\r\tl\rc")
+  expect compared.contains("the age in Guess B, then in Guess A")
+  expect tile(compared, "M9") == "56" and tile(compared, "N9") == "65"
+  expect not screen_after("\r\tl\rc" + each("c", ",", "\r")).contains("They differ")
 }
