@@ -2,7 +2,7 @@
 import ./calendar { When }
 import ./deduction
 import ./grid { Direction, Place }
-import ./inquiry { Inquiry }
+import ./inquiry { Inquiry, Refusal }
 import ./puzzle { ValleyNumber }
 import ./spread { Landing, LandingYear, Weed }
 import ./survey { Survey, Verdict }
@@ -11,9 +11,9 @@ import ./survey { Survey, Verdict }
 pub fn random_valley() -> ValleyNumber { u32(1 + Random.below(99_999)) }
 
 // What can't be taken back, and so is asked about first.
-pub type Action = survey(Place)
+pub type Action = survey(Place) | report(Landing) | new_valley | quit
 
-pub type Dialog = confirm(Action)
+pub type Dialog = confirm(Action) | outcome
 
 pub type Slot = a | b
 
@@ -41,11 +41,13 @@ pub type App {
   // A message for the player, which lasts until her next key.
   pub notice: Text = "",
   pub dialog: Dialog? = none,
+  pub readonly has_quit: Bool = false,
 }
 
-pub fn App.new(number: ValleyNumber) -> App {
-  dealt = puzzle.deal(number)
-  App { number, inquiry: dealt, open_histories: count_histories(dealt) }
+pub fn App.new(number: ValleyNumber) -> App { App.with_inquiry(number, puzzle.deal(number)) }
+
+pub fn App.with_inquiry(number: ValleyNumber, inquiry: Inquiry) -> App {
+  App { number, inquiry, open_histories: count_histories(inquiry) }
 }
 
 fn count_histories(inquiry: Inquiry) -> Size {
@@ -65,7 +67,10 @@ pub fn App.other_weed_today(self) -> Weed {
   spread.weed_today(@inquiry.valley, @other_guess else return spread.no_weed)
 }
 
-pub fn App.title(self, slot: Slot) -> Text { "Guess {slot.name.upper_ascii()}" }
+pub fn App.title(self, slot: Slot) -> Text {
+  if @inquiry.report is none { return "Guess {slot.name.upper_ascii()}" }
+  if slot == :a { "Report" } else { "Truth" }
+}
 
 // How the guess measures up to a survey, as far as it has been run.
 pub fn App.verdict(self, found: Survey) -> Verdict? {
@@ -77,6 +82,20 @@ pub fn App.go_to(edit self, when: When) {
   @when = when
   @is_playing = false
   @is_comparing = false
+}
+
+// Goes to a survey's square, in the spring of the year that its patch took root.
+pub fn App.visit_survey(edit self, index: Size) {
+  found = @inquiry.surveys.get(index) else return
+  @cursor = found.place
+  age = found.age else return
+  @go_to(When { year: calendar.this_year - age, season: :spring })
+}
+
+// Where seed could have come from to reach the cursor, in the season that the map shows.
+pub fn App.seed_origins(self) -> List<Place> {
+  if not @inquiry.valley.land.terrain(@cursor).can_grow { return [] }
+  spread.origins(@inquiry.valley, @when, @cursor)
 }
 
 pub fn App.step_forward(edit self) { @go_to(@when.next() else @when) }
@@ -103,6 +122,8 @@ pub fn App.land_at(edit self, place: Place) {
 
 // The guess keeps its place, and starts again in the new year.
 pub fn App.shift_year(edit self, years: i8) {
+  if @inquiry.report is not none { return @notice.add(Refusal.closed.message) }
+
   @landing_year = LandingYear.of(@landing_year + years) else return @notice.add(
     "The weed landed between {calendar.first_year} and {spread.last_landing_year}."
   )
@@ -132,10 +153,26 @@ pub fn App.ask_to_survey(edit self) {
   @dialog = :confirm(:survey(@cursor))
 }
 
+pub fn App.ask_to_report(edit self) {
+  if @inquiry.report is not none { return @notice.add(Refusal.closed.message) }
+
+  landing = @guess else return @notice.add("There's no guess to report. Enter lands one.")
+  @go_to(calendar.today)
+  @dialog = :confirm(:report(landing))
+}
+
+// Once the report is in, there's nothing to lose by leaving.
+pub fn App.ask_to_leave(edit self, action: Action) {
+  if @inquiry.report is none { @dialog = :confirm(action) } else { @carry_out(action) }
+}
+
 pub fn App.carry_out(edit self, action: Action) {
   @dialog = none
   match action {
     :survey(place) => @survey(place)
+    :report(landing) => @report(landing)
+    :new_valley => self = App.new(random_valley())
+    :quit => @has_quit = true
   }
 }
 
@@ -146,4 +183,21 @@ fn App.survey(edit self, place: Place) {
   @open_histories = remaining
   @notice = "Survey of {place.name()}: {survey.age_words(found.age)}. "
     + "That rules out {ruled_out.with_noun("history", "histories")}."
+}
+
+// From here on the two guesses are the report and the truth, which can be played and compared.
+fn App.report(edit self, landing: Landing) {
+  @inquiry.file_report(landing) catch refusal { return @notice.add(refusal.message) }
+
+  source = @inquiry.revealed_source() else panic("the report is in")
+  (@slot, @guess, @other_guess) = (:b, source, landing)
+  @landing_year = source.year
+  @cursor = source.place
+  @go_to(source.when())
+  @dialog = :outcome
+}
+
+pub fn App.watch_the_truth(edit self) {
+  @dialog = none
+  @is_playing = true
 }

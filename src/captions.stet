@@ -1,12 +1,15 @@
 // The lines of text below the map.
 import ./app { App }
 import ./calendar
-import ./grid
 import ./spread
 import ./survey
 import ./valley { Flood }
 
 pub fn progress_line(app: App) -> Text {
+  if app.inquiry.report is some(made) {
+    return if made.is_win { "source found" } else { "source missed" }
+  }
+
   histories = app.open_histories.with_noun("history fits", "histories fit")
   "{histories} · {app.inquiry.surveys_left().with_noun("survey", "surveys")} left"
 }
@@ -24,13 +27,22 @@ pub fn cursor_line(app: App) -> Text {
   line
 }
 
+pub fn origins_line(app: App) -> Text {
+  origins = app.seed_origins()
+  if origins.is_empty() {
+    return "No seed can take root here this {app.when.season.name}."
+  }
+
+  "Seed can come here from {origins.map(place => place.name()).join(", ")}."
+}
+
 pub fn guess_line(app: App) -> Text {
   title = app.title(app.slot)
   landing = app.guess else return "{title}: none yet. Enter lands one in {app.landing_year}."
   patches = app.weed_at(app.when).patch_count().with_noun("patch", "patches")
   surveys = app.inquiry.surveys
   agreeing = surveys.count(found => app.verdict(found) == :agrees)
-  "{title}: {landing.place.name()} in {landing.year}, {patches}, fits {agreeing} of {surveys.size}"
+  "{title}: {landing.name()}, {patches}, fits {agreeing} of {surveys.size}"
 }
 
 // Names the other guess, so that the player needn't switch to remember it.
@@ -41,8 +53,7 @@ pub fn other_guess_hint(app: App) -> Text {
 }
 
 pub fn comparison_line(app: App) -> Text {
-  (today, other) = (app.weed_at(calendar.today), app.other_weed_today())
-  differences = grid.places.count(place => today.age(place) != other.age(place))
+  differences = app.weed_at(calendar.today).count_differences(app.other_weed_today())
   if differences == 0 { return "The two leave the same valley today." }
 
   "They differ in {differences.with_noun("square", "squares")}. Each shows the age in "

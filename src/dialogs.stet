@@ -2,11 +2,15 @@
 import extra/term_ui as ui
 import extra/tui { Style }
 import ./app { Action, App }
+import ./inquiry { Inquiry }
+import ./spread { Landing, weed_today }
+import ./survey
 
 pub fn show(edit app: App) {
   dialog = app.dialog else return
   match dialog {
     :confirm(action) => confirm(edit app, action)
+    :outcome => outcome(edit app)
   }
 }
 
@@ -27,5 +31,57 @@ fn question(app: App, action: Action) -> (Text, Text) {
       "Survey {place.name()}?",
       "You have {app.inquiry.surveys_left().with_noun("survey", "surveys")} left.",
     )
+    :report(landing) => ("Report {landing.name()}?", report_advice(app, landing))
+    :new_valley => ("Start a new valley?", "This search will be lost.")
+    :quit => ("Quit?", "This search will be lost.")
   }
+}
+
+// This goes only by the surveys, so it tells the player nothing that she couldn't have known.
+fn report_advice(app: App, landing: Landing) -> Text {
+  advice = if not survey.fits(weed_today(app.inquiry.valley, landing), app.inquiry.surveys) {
+    "This guess disagrees with a survey, so it can't be right."
+  } else if app.open_histories > 1 {
+    "It fits every survey, but it's one of {app.open_histories} histories that do."
+  } else {
+    "It's the only history that fits every survey."
+  }
+
+  "You get one report. {advice}"
+}
+
+fn outcome(edit app: App) {
+  (title, story) = outcome_words(app.inquiry)
+  ui.dialog("outcome", title, gap: 1, () => {
+    ui.text(story)
+    ui.label("Enter watch what really happened", style: Style { bold: true })
+    if ui.is_pressed(:enter) or ui.is_pressed(:escape) { app.watch_the_truth() }
+    if ui.is_pressed(:char('n')) { app.carry_out(:new_valley) }
+    if ui.is_pressed(:char('q')) { app.carry_out(:quit) }
+  })
+}
+
+fn outcome_words(inquiry: Inquiry) -> (Text, Text) {
+  report = inquiry.report else panic("the report is in")
+  source = inquiry.revealed_source() else panic("the report is in")
+  truth = "The weed came ashore at {source.name()}."
+  if not report.is_win {
+    reported = weed_today(inquiry.valley, report.landing)
+    wrong = reported.count_differences(weed_today(inquiry.valley, source))
+    return (
+      "The team digs in the wrong place",
+      "{truth} Your report, {report.landing.name()}, gets {wrong.with_noun("square", "squares")} "
+        + "of the valley wrong.",
+    )
+  }
+
+  verdict = if report.landing == source {
+    "Your report matches the valley, patch for patch."
+  } else {
+    "A flood washed away the difference: your report, {report.landing.name()}, matches the valley "
+      + "just as well."
+  }
+
+  used = (inquiry.surveys.size - inquiry.opening_count).with_noun("survey", "surveys")
+  ("You found the source", "{truth} {verdict} You used {used}.")
 }

@@ -34,11 +34,14 @@ const cursor_style = Style { color: :numbered(226), background: :numbered(16), r
 const patch_colors: [u8; calendar.year_count] = [53, 54, 91, 127, 128, 164, 165, 201]
 
 // What the tiles need, worked out once for the whole map.
-data Scene { now: Weed, before: Weed, other_today: Weed }
+data Scene { now: Weed, before: Weed, other_today: Weed, origins: List<Place> }
 
 fn Scene.new(app: App) -> Scene {
   before = if app.when.previous() is some(when) { app.weed_at(when) } else { spread.no_weed }
-  Scene { now: app.weed_at(app.when), before, other_today: app.other_weed_today() }
+
+  // Winter's origins are just the neighbors, so they aren't marked.
+  origins = if app.when.season == :winter { [] } else { app.seed_origins() }
+  Scene { now: app.weed_at(app.when), before, other_today: app.other_weed_today(), origins }
 }
 
 pub fn draw(edit frame: Frame, app: App) {
@@ -71,7 +74,7 @@ fn tile_at(app: App, scene: Scene, place: Place) -> Tile {
 
   var tile = season_tile(app.inquiry.valley, app.when, place)
   if app.is_comparing {
-    return comparison_tile(scene.now.age(place), scene.other_today.age(place)) else tile
+    return comparison_tile(place, scene.now.age(place), scene.other_today.age(place)) else tile
   }
 
   if scene.now.age(place) is some(age) {
@@ -80,17 +83,20 @@ fn tile_at(app: App, scene: Scene, place: Place) -> Tile {
     if app.when != calendar.today and scene.before.age(place) != age { tile.right = '+' }
   }
 
+  if scene.origins.has(place) { (tile.right, tile.style) = ('*', colored(16, 229)) }
   if app.guess?.place == place { tile.right = '@' }
   tile
 }
 
 // Returns none if neither guess has a patch here.
-fn comparison_tile(age: Age?, other_age: Age?) -> Tile? {
+fn comparison_tile(place: Place, age: Age?, other_age: Age?) -> Tile? {
   if age == other_age {
     return Tile { left: age_digit(try age), style: colored(96, 53) }
   }
 
-  Tile { left: age_digit(age), right: age_digit(other_age), style: colored(16, 117) }
+  // Two shades keep a row of digits readable as pairs.
+  shade: u8 = if (place.column + place.row) % 2 == 0 { 117 } else { 74 }
+  Tile { left: age_digit(age), right: age_digit(other_age), style: colored(16, shade) }
 }
 
 fn survey_tile(found: Survey, verdict: Verdict?) -> Tile {

@@ -16,6 +16,7 @@ pub const landing_years: List<LandingYear> = [2019, 2020, 2021, 2022]
 // The weed comes ashore in winter.
 pub data Landing { place: Place, year: LandingYear }
 
+pub fn Landing.name(self) -> Text { "{@place.name()} in {@year}" }
 pub fn Landing.when(self) -> When { When { year: @year, season: :winter } }
 
 // For each square, the year in which its patch took root, or none if it's bare.
@@ -25,6 +26,10 @@ pub const no_weed = Weed { rooted: [none; grid.area] }
 
 pub fn Weed.at(self, place: Place) -> Year? { @rooted[place.index()] }
 pub fn Weed.patch_count(self) -> Size { @rooted.count(year => year is not none) }
+
+pub fn Weed.count_differences(self, other: Weed) -> Size {
+  grid.places.count(place => @at(place) != other.at(place))
+}
 
 // How old the square's patch will be today, if it lasts.
 pub fn Weed.age(self, place: Place) -> Age? { calendar.age_today(try @at(place)) }
@@ -43,6 +48,13 @@ pub fn destinations(valley: Valley, when: When, from: Place) -> List<Place> {
     :autumn => listed(from.moved(record.wind.toward, record.wind.carry))
     :winter => creep_directions.filter_map(direction => from.moved(direction, 1))
   }
+}
+
+// The squares whose seed this season would take to `to`.
+pub fn origins(valley: Valley, when: When, to: Place) -> List<Place> {
+  grid.places.filter(from => {
+    valley.land.terrain(from).can_grow and destinations(valley, when, from).has(to)
+  })
 }
 
 fn listed(place: Place?) -> List<Place> {

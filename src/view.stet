@@ -32,6 +32,7 @@ pub fn show(edit app: App) {
   handle_keys(edit app)
   dialogs.show(edit app)
   if app.is_playing and ui.every("play", time_per_season) { app.play_one_season() }
+  if app.has_quit { ui.quit() }
 }
 
 fn draw_game(app: App) {
@@ -44,13 +45,13 @@ fn draw_game(app: App) {
 
     status_line(app)
     ui.label("arrows move  Enter land here  [ ] landing year  , . season  p play  t today")
-    ui.label("Tab {captions.other_guess_hint(app)}  c compare  s survey  q quit")
+    ui.label("Tab {captions.other_guess_hint(app)}  c compare  s survey  r report  n new  q quit")
   })
 }
 
 fn title_bar(app: App) {
   ui.row(style: Style { reverse: true }, () => {
-    ui.label("Where the Weed Came Ashore · {app.number}", width: :fill)
+    ui.label("Where the Weed Came Ashore · valley {app.number}", width: :fill)
     ui.label(captions.progress_line(app))
   })
 }
@@ -58,6 +59,7 @@ fn title_bar(app: App) {
 fn map_with_captions(app: App) {
   ui.canvas(height: :fixed(map_view.rows), (edit frame) => map_view.draw(edit frame, app))
   ui.label(captions.cursor_line(app))
+  ui.label(captions.origins_line(app))
   ui.label(captions.guess_line(app))
 }
 
@@ -80,6 +82,10 @@ fn handle_keys(edit app: App) {
     if ui.is_pressed(arrow) or ui.is_pressed(:char(letter)) { app.move_cursor(direction) }
   }
 
+  for index, digit in "123456789".char_list() {
+    if ui.is_pressed(:char(digit)) { app.visit_survey(index) }
+  }
+
   if ui.is_pressed(:enter) { app.land_at(app.cursor) }
   if ui.is_pressed(:char('[')) { app.shift_year(-1) }
   if ui.is_pressed(:char(']')) { app.shift_year(1) }
@@ -90,5 +96,7 @@ fn handle_keys(edit app: App) {
   if ui.is_pressed(:tab) { app.switch_guess() }
   if ui.is_pressed(:char('c')) { app.toggle_comparing() }
   if ui.is_pressed(:char('s')) { app.ask_to_survey() }
-  if ui.is_pressed(:char('q')) { ui.quit() }
+  if ui.is_pressed(:char('r')) { app.ask_to_report() }
+  if ui.is_pressed(:char('n')) { app.ask_to_leave(:new_valley) }
+  if ui.is_pressed(:char('q')) { app.ask_to_leave(:quit) }
 }

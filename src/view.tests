@@ -1,10 +1,12 @@
 // These tests play the game through its keys, with no terminal.
-import ./fixtures { square }
+import ./fixtures { landing, square }
+import ./inquiry { Inquiry }
+import ./puzzle
 
 type Player { app: App, session: ui.Session }
 
-fn Player.new(size: (Int, Int) = (80, 24)) -> Player {
-  Player { app: App.new(1), session: ui.Session.new(size) }
+fn Player.new(size: (Int, Int) = (80, 24), valley: puzzle.ValleyNumber = 1) -> Player {
+  Player { app: App.new(valley), session: ui.Session.new(size) }
 }
 
 // Types these keys, and returns the text on the screen.
@@ -146,4 +148,103 @@ test "comparing shows both ages wherever the two guesses differ today" {
   expect compared.contains("the age in Guess B, then in Guess A")
   expect tile(compared, "M9") == "56" and tile(compared, "N9") == "65"
   expect not screen_after("\r\tl\rc" + each("c", ",", "\r")).contains("They differ")
+}
+
+// The text of the screen with its borders and line breaks taken out, for reading a dialog.
+fn dialog_text(screen: Str) -> Text {
+  screen.lines().filter_map(line => line.split_text("│").get(1)?.trim()).join(" ")
+}
+
+// Valley 1's weed landed at T7 in 2020, but U6 in 2020, U7 in 2019 and O13 in 2019 fit its opening
+// surveys too.
+test "surveying between guesses that fit leads to a win" {
+  var player = Player.new()
+  expect player.press_at("U6", "\rt").contains("fits 6 of 6")
+  expect dialog_text(player.press("r")).contains("one of 4 histories")
+  expect player.press_at("U6", "n\t").contains("Guess B: none yet")
+  expect player.press_at("T7", "\rc").contains("They differ in 58 squares")
+  expect player.press_at("U6", "sy").contains("Survey of U6: 4 years. That rules out 2 histories.")
+  expect player.press_at("O14", "sy").contains("1 history fits · 1 survey left")
+  expect dialog_text(player.press("\tr")).contains("disagrees with a survey")
+  expect dialog_text(player.press("n\tr")).contains("the only history that fits")
+
+  won = player.press("y")
+  expect won.contains("You found the source") and dialog_text(won).contains("You used 2 surveys.")
+  _ = player.press("\r")
+  expect player.wait(30).contains("Truth: T7 in 2020") and player.app.when == calendar.today
+}
+
+test "a guess that only fits the surveys loses, and can be compared with the truth" {
+  var player = Player.new()
+  lost = player.press_at("U6", "\rry")
+  expect lost.contains("The team digs in the wrong place")
+  expect dialog_text(lost)
+    .contains("ashore at T7 in 2020. Your report, U6 in 2020, gets 58 squares")
+  expect player.press("\rc").contains("the age in Truth, then in Report")
+
+  closed = player.press(each("\r", "]", "s", "r"))
+  expect closed.contains("The report is in.") and closed.contains("Truth: T7 in 2020")
+}
+
+test "a different landing that reproduces the valley wins" {
+  var player = Player.new(valley: 2)
+  won = player.press_at("D4", "]\rry")
+  expect won.contains("You found the source")
+  expect dialog_text(won).contains("ashore at D7 in 2021. A flood washed away the difference")
+}
+
+test "there's nothing to report without a guess" {
+  expect screen_after("r").contains("no guess to report")
+}
+
+test "leaving asks first, unless the report is in" {
+  (keys, has_quit) =
+    each(("q", false), ("qn", false), ("qy", true), ("\rryq", true), ("\rry\rq", true))
+  var player = Player.new()
+  _ = player.press(keys)
+  expect player.session.has_quit() == has_quit
+}
+
+test "a new valley starts from scratch" {
+  expect screen_after("\rsynn").contains("2 surveys left")
+  fresh = screen_after(each("\rsyny", "\rsyryn"))
+  expect fresh.contains("3 surveys left") and fresh.contains("Guess A: none yet")
+}
+
+const game_keys = "hjkl\r[].,pt\tcsrnq\x1b"
+
+fn key_for(choice: u8) -> Text { "{Char(game_keys.bytes[choice % game_keys.size])}" }
+
+test "the screen is the same whichever fitting history is true" (choices: List<u8>) {
+  dealt = puzzle.deal(1)
+  squares = dealt.surveys.map(found => found.place)
+  var players = [landing("T7", 2020), landing("O13", 2019)].map(source => Player {
+    app: App.with_inquiry(1, Inquiry.new(dealt.valley, source, squares)),
+    session: ui.Session.new((80, 24)),
+  })
+
+  // These keys leave out y, so nothing is surveyed or reported.
+  for choice in choices.first_items(60) {
+    expect players[0].press(key_for(choice)) == players[1].press(key_for(choice))
+  }
+}
+
+test "no run of keys breaks the game or overflows a line" (steps: List<(u8, Bool)>) {
+  var player = Player.new()
+  for (choice, agrees) in steps.first_items(60) {
+    _ = player.press(key_for(choice) + if agrees { "y" } else { "" })
+    expect not player.wait(1).contains("…")
+  }
+}
+
+// Survey 2 is of Q8, which took root in 2023. That autumn's wind blew 4 southwest.
+test "a digit goes to a survey's square and year, and the map shows where its seed could be from" {
+  spring = screen_after("2")
+  expect spring.contains("Q8 meadow · survey: 3 years") and spring.contains("Spring 2023")
+  expect spring.contains("No seed can take root here this spring.")
+
+  autumn = screen_after("2..")
+  expect autumn.contains("Seed can come here from U4.") and tile(autumn, "U4") == " *"
+  expect screen_after("5").contains("I5 meadow · survey: bare")
+  expect screen_after("9") == screen_after("")
 }
