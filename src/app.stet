@@ -2,6 +2,7 @@
 import ./calendar { When }
 import ./deduction
 import ./grid { Direction, Place }
+import ./help
 import ./inquiry { Inquiry, Refusal }
 import ./puzzle { ValleyNumber }
 import ./spread { Landing, LandingYear, Weed }
@@ -13,7 +14,7 @@ pub fn random_valley() -> ValleyNumber { u32(1 + Random.below(99_999)) }
 // What can't be taken back, and so is asked about first.
 pub type Action = survey(Place) | report(Landing) | new_valley | quit
 
-pub type Dialog = confirm(Action) | outcome
+pub type Dialog = confirm(Action) | outcome | help(help.Page)
 
 pub type Slot = a | b
 

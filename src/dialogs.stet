@@ -1,7 +1,8 @@
 // The boxes that open over the map.
 import extra/term_ui as ui
 import extra/tui { Style }
-import ./app { Action, App }
+import ./app { Action, App, Dialog }
+import ./help
 import ./inquiry { Inquiry }
 import ./spread { Landing, weed_today }
 import ./survey
@@ -11,7 +12,25 @@ pub fn show(edit app: App) {
   match dialog {
     :confirm(action) => confirm(edit app, action)
     :outcome => outcome(edit app)
+    :help(page) => help_page(edit app, page)
   }
+}
+
+fn help_page(edit app: App, page: help.Page) {
+  title = "{help.title(page)} ({Int(page) + 1} of {help.Page.all.size})"
+  ui.dialog("help", title, width: :fixed(80), height: :fixed(24), () => {
+    ui.label("")
+    ui.text(help.text(page))
+    ui.spacer()
+    ui.label("Space next   ← back   Esc play", style: Style { bold: true })
+    if ui.is_pressed(:char(' ')) or ui.is_pressed(:enter) or ui.is_pressed(:right) {
+      app.dialog = page.next().map(next => Dialog.help(next))
+    }
+
+    if ui.is_pressed(:left) { app.dialog = :help(page.previous() else page) }
+    if ui.is_pressed(:escape) or ui.is_pressed(:char('?')) { app.dialog = none }
+    if ui.is_pressed(:char('q')) { app.ask_to_leave(:quit) }
+  })
 }
 
 // Only y agrees, so that a key that's held or pressed twice can't spend anything.

@@ -25,7 +25,9 @@ pub fn show(edit app: App) {
     if columns < screen_columns or rows < screen_rows {
       ui.text("Make the terminal at least {screen_columns} by {screen_rows} to see the valley.")
     } else {
-      draw_game(app)
+      // Dialogs open in the middle of the terminal, so the game sits there too.
+      padding: (Size, Size) = ((columns - screen_columns) / 2, (rows - screen_rows) / 2)
+      ui.column(padding: padding, () => draw_game(app))
     }
   })
 
@@ -44,8 +46,10 @@ fn draw_game(app: App) {
     })
 
     status_line(app)
-    ui.label("arrows move  Enter land here  [ ] landing year  , . season  p play  t today")
-    ui.label("Tab {captions.other_guess_hint(app)}  c compare  s survey  r report  n new  q quit")
+    ui.label("arrows move  Enter land  [ ] year  , . season  p play  t today  1-9 to a survey")
+    ui.label(
+      "Tab {captions.other_guess_hint(app)}  c compare  s survey  r report  n new  ? help  q quit"
+    )
   })
 }
 
@@ -91,12 +95,13 @@ fn handle_keys(edit app: App) {
   if ui.is_pressed(:char(']')) { app.shift_year(1) }
   if ui.is_pressed(:char('p')) { app.toggle_play() }
   if ui.is_pressed(:char('.')) or ui.is_pressed(:char(' ')) { app.step_forward() }
-  if ui.is_pressed(:char(',')) or ui.is_pressed(:backspace) { app.step_back() }
+  if ui.is_pressed(:char(',')) { app.step_back() }
   if ui.is_pressed(:char('t')) { app.go_to(calendar.today) }
   if ui.is_pressed(:tab) { app.switch_guess() }
   if ui.is_pressed(:char('c')) { app.toggle_comparing() }
   if ui.is_pressed(:char('s')) { app.ask_to_survey() }
   if ui.is_pressed(:char('r')) { app.ask_to_report() }
+  if ui.is_pressed(:char('?')) { app.dialog = :help(:briefing) }
   if ui.is_pressed(:char('n')) { app.ask_to_leave(:new_valley) }
   if ui.is_pressed(:char('q')) { app.ask_to_leave(:quit) }
 }

@@ -1,5 +1,6 @@
 // These tests play the game through its keys, with no terminal.
 import ./fixtures { landing, square }
+import ./help
 import ./inquiry { Inquiry }
 import ./puzzle
 
@@ -112,7 +113,7 @@ test "each survey is marked once the guess has settled it" {
   expect tile(player.press_at("A12", "\r"), name) == "{age}?"
 
   today = player.press("t")
-  expect not today.contains("?")
+  expect not today.replace("? help", "").contains("?")
   for index, each_survey in player.app.inquiry.surveys {
     guessed = player.app.weed_at(calendar.today).age(each_survey.place)
     mark = if guessed == each_survey.age { "✓" } else { "✗" }
@@ -211,7 +212,7 @@ test "a new valley starts from scratch" {
   expect fresh.contains("3 surveys left") and fresh.contains("Guess A: none yet")
 }
 
-const game_keys = "hjkl\r[].,pt\tcsrnq\x1b"
+const game_keys = "hjkl\r[].,pt\tcsrnq179?\x1b"
 
 fn key_for(choice: u8) -> Text { "{Char(game_keys.bytes[choice % game_keys.size])}" }
 
@@ -247,4 +248,21 @@ test "a digit goes to a survey's square and year, and the map shows where its se
   expect autumn.contains("Seed can come here from U4.") and tile(autumn, "U4") == " *"
   expect screen_after("5").contains("I5 meadow · survey: bare")
   expect screen_after("9") == screen_after("")
+}
+
+test "the help shows every line of each page, and then returns to the game" {
+  var player = Player.new()
+  var screen = player.press("?")
+  for page in help.Page.all {
+    for line in help.text(page).lines() { expect screen.contains(line) }
+    screen = player.press(" ")
+  }
+
+  expect screen == screen_after("") and screen_after("?\x1b") == screen
+  expect screen_after("? \x1b[D") == screen_after("?")
+}
+
+test "a large terminal has the game in its middle" {
+  var player = Player.new((100, 30))
+  expect player.press("").lines()[3].starts_with(" ".repeat(10) + "Where the Weed")
 }

@@ -26,10 +26,23 @@ fn main() {
   :started(child) = exec.start("{program} 1", options) else panic("it didn't start")
   terminal = Exec.stream(child, :input) else panic("it has no terminal")
   var screen = tui.Pane.new(80, 24, 0)
-  wait_for(terminal, edit screen, "M9 ")
-  terminal.add("l".bytes)
-  wait_for(terminal, edit screen, "N9 ")
-  terminal.add("qy".bytes)
+
+  // This plays valley 1 to a win. Its first survey is of S6, and the weed landed at T7 in 2020.
+  moves: List<(Text, Text)> = [
+    ("", "A purple weed"),
+    ("   ", "4 histories fit"),
+    ("1lj\r", "the weed comes ashore at T7"),
+    ("p", "fits 6 of 6"),
+    ("lksy", "Survey of U6: 4 years."),
+    ("ry", "You found the source"),
+  ]
+
+  for (keys, text) in moves {
+    terminal.add(keys.bytes)
+    wait_for(terminal, edit screen, text)
+  }
+
+  terminal.add("q".bytes)
 
   // Read to the end, since it can't end while the terminal's buffer is full.
   while tasks.limit_waits(10s, () => terminal.next()) is not none {}
