@@ -40,9 +40,15 @@ pub fn guess_line(app: App) -> Text {
   title = app.title(app.slot)
   landing = app.guess else return "{title}: none yet. Enter lands one in {app.landing_year}."
   patches = app.weed_at(app.when).patch_count().with_noun("patch", "patches")
-  surveys = app.inquiry.surveys
-  agreeing = surveys.count(found => app.verdict(found) == :agrees)
-  "{title}: {landing.name()}, {patches}, fits {agreeing} of {surveys.size}"
+  "{title}: {landing.name()}, {patches}, {tally(app)}"
+}
+
+// Before today, a survey that doesn't agree yet may only be waiting for its year.
+fn tally(app: App) -> Text {
+  verdicts = app.inquiry.surveys.filter_map(found => app.verdict(found))
+  agreeing = verdicts.count(verdict => verdict == :agrees)
+  if app.when == calendar.today { return "fits {agreeing} of {verdicts.size}" }
+  "{agreeing}✓ {verdicts.size - agreeing}✗ so far"
 }
 
 // Names the other guess, so that the player needn't switch to remember it.

@@ -266,3 +266,10 @@ test "a large terminal has the game in its middle" {
   var player = Player.new((100, 30))
   expect player.press("").lines()[3].starts_with(" ".repeat(10) + "Where the Weed")
 }
+
+test "surveys that aren't due yet don't count against a guess" {
+  var player = Player.new()
+  expect player.press_at("T7", "\r").contains("1 patch, 0✓ 0✗ so far")
+  expect player.press("t,").contains("4✓ 0✗ so far")
+  expect player.press(".").contains("fits 6 of 6")
+}
