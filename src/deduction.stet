@@ -10,6 +10,13 @@ pub fn all_outcomes(valley: Valley) -> List<Weed> {
 }
 
 pub fn all_landings(valley: Valley) -> List<Landing> {
+  claim every landing: Landing {
+    result.has(landing) == valley.land.terrain(landing.place).is_floodplain
+  }
+
+  prove every landing: Landing { grid.places[landing.place.index()] == landing.place }
+  prove every landing: Landing { grid.places.has(landing.place) }
+  prove every landing: Landing { spread.landing_years.has(landing.year) }
   shore = grid.places.filter(place => valley.land.terrain(place).is_floodplain)
   shore.flat_map(place => spread.landing_years.map(year => Landing { place, year }))
 }
