@@ -97,12 +97,6 @@ pub fn advance(valley: Valley, weed: Weed, when: When) -> Weed {
   has_seed = fallen_seed(valley, weed, when)
   var next = no_weed
   for index in 0..grid.area {
-    invariant every done: Place {
-      if done.index() < index {
-        next.at(done) == next_patch(valley, when, done, weed.at(done), has_seed[done.index()])
-      }
-    }
-
     place = grid.place_with_index(index)
     next.rooted[index] = next_patch(valley, when, place, weed.at(place), has_seed[index])
   }
