@@ -94,6 +94,15 @@ pub fn advance(valley: Valley, weed: Weed, when: When) -> Weed {
     }
   }
 
+  // Nothing but a high flood, right beside the water, ever removes a patch or changes its age.
+  claim every place: Place {
+    if weed.at(place) is not none and result.at(place) != weed.at(place) {
+      when.season == :spring
+        and valley.record(when.year).flood.level == :high
+        and valley.land.distance_to_river(place) == 1
+    }
+  }
+
   has_seed = fallen_seed(valley, weed, when)
   var next = no_weed
   for index in 0..grid.area {
