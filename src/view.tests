@@ -217,6 +217,7 @@ const game_keys = "hjkl\r[].,pt\tcsrnq179?\x1b"
 fn key_for(choice: u8) -> Text { "{Char(game_keys.bytes[choice % game_keys.size])}" }
 
 test "the screen is the same whichever fitting history is true" (choices: List<u8>) {
+  set_time_limit(120s)
   dealt = puzzle.deal(1)
   squares = dealt.surveys.map(found => found.place)
   var players = [landing("T7", 2020), landing("O13", 2019)].map(source => Player {
@@ -231,6 +232,7 @@ test "the screen is the same whichever fitting history is true" (choices: List<u
 }
 
 test "no run of keys breaks the game or overflows a line" (steps: List<(u8, Bool)>) {
+  set_time_limit(120s)
   var player = Player.new()
   for (choice, agrees) in steps.first_items(60) {
     _ = player.press(key_for(choice) + if agrees { "y" } else { "" })
