@@ -19,3 +19,19 @@
 6. Every valley can be won without luck: the surveys that I have are enough to tell apart the
    histories that fit.
 7. The screen gives nothing away about the truth, beyond the surveys, until I've reported.
+
+## Other rules
+The game's help (src/help.stet) gives the rules of spread and the keys.
+- The weed lands in the winter that closes a year from 2019 to 2022, on a bank or a meadow. Today is
+  the last day of 2026.
+- In every season, a digit on the map is the age that the patch will have today, so that it can be
+  read against the surveys.
+- A survey stays `?` until the guess has a patch there that lasts to today, or the year in which the
+  surveyed patch took root is over. A square that's bare in both is settled today.
+- The title bar counts the histories that still fit. Landings that leave the same valley count once.
+- A survey of the river, a wood or a square that's already surveyed is refused.
+- Surveying, reporting and leaving an unfinished search are asked about first, and only `y` agrees.
+  Ctrl-C leaves at once.
+- After the report, the two guesses become the report and the truth. They can be played and
+  compared, but not moved.
+- A valley's number is from 0 to 4294967295. Anything else exits with 2.

@@ -1,3 +1,78 @@
 # Where the Weed Came Ashore
 
-A deduction game for the terminal. SPEC.md describes it.
+A deduction game for the terminal. An invasive plant is all over a valley, and you have to find
+where and when it landed. You know the floods, mowing routes and winds that carried its seed. Land a
+guess, run it through the seasons, and see where it disagrees with six field surveys. A few
+histories fit all six, so you have three more surveys to choose between them, and then one report.
+
+```
+Where the Weed Came Ashore · valley 777         3 histories fit · 3 surveys left
+   A B C D E F G H I J K L M N O P Q R S T U V W X  Year age flood  mower   wind
+ 1   ^^^^      ^^  ^^0     0 1 0     ^^^^^^^^^^     2019  7  high 3 B5→U10  S  3
+ 2 ^^^^^^    ^^^^^^0 1 0 0 1 2 1 2✗  0 1 ^^0 .      2020  6  -      W4→C10  E  5
+ 3 ^^          -✗^^^^1 1 1 2 3 2 1 0 1 2 1 1 0 .    2021@ 5  -      B6→X11  NW 3
+ 4           0 1 0 1 1 2 1 2 2 1 0 1 1 1 1 2 1 0 .  2022  4  low  5 C14→X3  N  3
+ 5         0 1 1 1 1 2 3 2 2 3 2 1 2 2 1 2 ~~~~0 0  2023  3  low  5 D7→V13  NE 3
+ 6       0 1 1 1 1 2 3 4 3 3 3✓3 2 2 1 1 ~~~~~~~~1  2024  2  high 5 B13→W3  SE 3
+ 7 . .     0 1 1 1✓1 2 3 2 2 3 2 2 2 ~~~~~~2 1 ~~~~ 2025  1  low  4 A7→X11  W  4
+ 8 . . 0 0 1 1 1 1 2 3 4 3 2 2 2 2 ~~~~~~2 1 0 0 ~~ 2026  0  low  3 W3→D14  SW 4
+ 9 : 0 0 0 0 1 1 1 1 2 5@4 3 2 2 ~~~~2 1 1 0 . 0 1
+10 ~~~~0 0 0 0 1 ~~~~~~2 2 2 2 ~~~~2 2 1 0 0 0 . 0  Survey  found    your guess
+11 ~~~~~~~~~~~~~~~~~~~~~~~~~~~~~~2 2 1 0 0 1 1✓0 .  1 N6    3 years  ✓ agrees
+12 -✗0 ~~~~~~~~~~0 0 0 ~~~~~~~~2 2 2 1 0   0 0      2 P2    2 years  ✗ too young
+13 . 0 0 0 0 0 0 0 0 1 1 1 1 2 2 2 1 0 ^^0          3 H7    1 year   ✓ agrees
+14 . . 0 . . . 0 0 0 0 0 0 0 1 1 1 0 ^^^^           4 V11   1 year   ✓ agrees
+15   ^^. . . . .       . 0 0 0 0 0 0 0   ^^^^^^     5 G3    bare     ✗ extra
+16     ^^              0 0 0 0             ^^       6 A12   bare     ✗ extra
+K9 meadow · guess: 5 years                          · not used yet
+Seed can come here from K8, J9, L9, K10.            · not used yet
+Guess A: K9 in 2021, 212 patches, fits 3 of 6       · not used yet
+Today, the last day of 2026.
+arrows move  Enter land  [ ] year  , . season  p play  t today  1-9 to a survey
+Tab Guess B  c compare  s survey  r report  n new  ? help  q quit
+```
+
+Each digit is a patch's age today. This guess, at `@`, agrees with three surveys and misses three.
+
+## Running it
+It needs a UTF-8 terminal of at least 80 by 24. It's best in 256 colors, and works with none.
+
+    stet build
+    tmp/main        # a random valley
+    tmp/main 777    # the valley above. A number always gives the same puzzle
+
+The game opens with its rules and keys, and `?` brings them back. It saves nothing.
+
+## How far to trust it
+Proved:
+- Every survey gives the age that the true history leaves in its square today.
+- You get three new surveys and no more. One is refused only if it's a repeat, it's in the river or
+  a wood, you have none left or you've reported, and a refusal costs nothing.
+- You get one report. It wins exactly when it leaves every square as the true history does.
+- A guess that would win agrees with every survey, and a ✓ or ✗ that's given partway through a
+  history is the one that it ends with.
+- A patch keeps its age until a high flood tears it from a bank. A new one appears exactly where
+  the season carries seed from an older patch to bare ground, and never in the river or a wood.
+  Which patches are old enough to seed, where each season carries it, and each square's terrain are
+  only tested.
+
+Checked each time a valley is dealt: the opening surveys leave at least two histories and at most
+four. It's proved that this count considers every landing, and that a survey where two histories
+differ rules one out.
+
+Only tested:
+- The rules of spread, against worked examples and a separate plain model.
+- That dealing finishes, and that a careful player wins with the surveys that she has.
+- The screen and the keys, including that the screen is the same whichever fitting history is true.
+
+## The code
+| In src/ | What it has |
+|-|-|
+| grid, calendar, land, valley | Squares, seasons, terrain and each year's records |
+| spread | The rules that the truth and the guesses share |
+| survey, inquiry | Judging a guess; the hidden truth, the allowance and the report |
+| deduction, puzzle | Which histories fit, and dealing a fair puzzle |
+| app | The state of the interface |
+| view, map_view, side_panel, captions, dialogs, help | The screen and its keys |
+
+test/run.stet plays the built program to a win on a real terminal.
