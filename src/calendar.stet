@@ -23,8 +23,26 @@ pub const seasons: List<When> = List.filled_by(4 * year_count, index => {
 // The season's position in `seasons`.
 pub fn When.index(self) -> Size { 4 * (@year - first_year) + Int(@season) }
 
-pub fn When.next(self) -> When? { seasons.get(@index() + 1) }
-pub fn When.previous(self) -> When? { seasons.get(@index() - 1) }
+// The order of the seasons, which claims use in place of `seasons` and `index`.
+pub spec fn follows(earlier: When, later: When) -> Bool {
+  match (earlier.season, later.season) {
+    (:spring, :summer) | (:summer, :autumn) | (:autumn, :winter) => later.year == earlier.year
+    (:winter, :spring) => later.year == earlier.year + 1
+    else => false
+  }
+}
+
+pub fn When.next(self) -> When? {
+  claim if result is some(later) { follows(self, later) } else { self == today }
+
+  seasons.get(@index() + 1)
+}
+
+pub fn When.previous(self) -> When? {
+  claim if result is some(earlier) { follows(earlier, self) } else { self == start }
+
+  seasons.get(@index() - 1)
+}
 
 pub type Age = Int where 0 <= it < year_count
 

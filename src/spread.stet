@@ -138,8 +138,27 @@ fn fallen_seed(valley: Valley, weed: Weed, when: When) -> [Bool; grid.area] {
   has_seed
 }
 
+// The valley is bare until the winter of the landing, when it has that one patch. From then on,
+// each season is one `advance` from the season before.
+spec fn history(valley: Valley, landing: Landing, when: When) -> Weed {
+  decreases when.index()
+
+  if when.year > landing.year and when.previous() is some(before) {
+    return advance(valley, history(valley, landing, before), when)
+  }
+
+  var weed = no_weed
+  if when.year == landing.year and when.season == :winter {
+    weed.rooted[landing.place.index()] = landing.year
+  }
+
+  weed
+}
+
 // Runs a landing forward to the end of a season.
 pub fn weed_at(valley: Valley, landing: Landing, until: When) -> Weed {
+  claim result == history(valley, landing, until)
+
   // Nothing is older than the landing, or grows before its time.
   claim every place: Place {
     if result.at(place) is some(rooted) { landing.year <= rooted <= until.year }
@@ -157,6 +176,8 @@ pub fn weed_at(valley: Valley, landing: Landing, until: When) -> Weed {
   var weed = no_weed
   weed.rooted[landing.place.index()] = landing.year
   for index in landing.when().index() + 1..until.index() + 1 {
+    invariant weed == history(valley, landing, calendar.seasons[index - 1])
+
     weed = advance(valley, weed, calendar.seasons[index])
   }
 
@@ -164,5 +185,24 @@ pub fn weed_at(valley: Valley, landing: Landing, until: When) -> Weed {
 }
 
 pub fn weed_today(valley: Valley, landing: Landing) -> Weed {
+  claim result == weed_at(valley, landing, When { year: 2026, season: :winter })
+
   weed_at(valley, landing, calendar.today)
+}
+
+// A patch that wasn't there a season ago is the landing, or grew from the seed of one that was.
+pub proof fn nothing_comes_from_nowhere(
+  valley: Valley,
+  landing: Landing,
+  before: When,
+  when: When,
+  place: Place,
+) {
+  require calendar.follows(before, when)
+  require weed_at(valley, landing, when).at(place) is not none
+  require weed_at(valley, landing, when).at(place) != weed_at(valley, landing, before).at(place)
+
+  claim weed_at(valley, landing, when).at(place) == some(when.year)
+  claim (place == landing.place and when == landing.when())
+    or is_reached(valley, weed_at(valley, landing, before), when, place)
 }
