@@ -20,6 +20,25 @@ pub table Direction | east_by: Int | south_by: Int | letters: Str | arrow: Char 
   northwest         | -1           | -1            | "NW"         | '↖'
 }
 
+// A direction's name, letters and arrow all say which way it really goes.
+claim every direction: Direction {
+  (direction.south_by == -1) == (direction is :northwest | :north | :northeast)
+    and (direction.south_by == 1) == (direction is :southwest | :south | :southeast)
+    and (direction.east_by == -1) == (direction is :northwest | :west | :southwest)
+    and (direction.east_by == 1) == (direction is :northeast | :east | :southeast)
+}
+
+claim every direction: Direction {
+  direction.letters
+    == ["N", "", "S"][direction.south_by + 1] + ["W", "", "E"][direction.east_by + 1]
+}
+
+claim every direction: Direction {
+  direction.arrow
+    == [['↖', '↑', '↗'], ['←', ' ', '→'], ['↙', '↓', '↘']][direction.south_by + 1][direction.east_by
+      + 1]
+}
+
 // Returns none if that's off the map.
 pub fn place_at(column: Int, row: Int) -> Place? {
   Place { column: try Column.of(column), row: try Row.of(row) }
@@ -27,6 +46,12 @@ pub fn place_at(column: Int, row: Int) -> Place? {
 
 // Every square, in reading order.
 pub const places: List<Place> = List.filled_by(area, index => place_with_index(index))
+
+pub proof fn no_square_is_left_out() {
+  claim every place: Place { places.has(place) }
+
+  prove every place: Place { places[place.index()] == place }
+}
 
 pub fn place_with_index(index: Size) -> Place {
   require index < area
@@ -42,8 +67,16 @@ pub fn place_with_index(index: Size) -> Place {
 // The square's position in `places`.
 pub fn Place.index(self) -> Size { @row * width + @column }
 
+// Whether `to` lies this many squares away in this direction.
+pub spec fn lies(from: Place, direction: Direction, squares: Int, to: Place) -> Bool {
+  to.column - from.column == direction.east_by * squares
+    and to.row - from.row == direction.south_by * squares
+}
+
 // Returns none if that's off the map.
 pub fn Place.moved(self, direction: Direction, squares: u8) -> Place? {
+  claim every to: Place { (result == some(to)) == lies(self, direction, squares, to) }
+
   place_at(@column + direction.east_by * squares, @row + direction.south_by * squares)
 }
 

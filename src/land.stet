@@ -16,16 +16,31 @@ pub table Terrain | can_grow: Bool | is_floodplain: Bool {
   wood            | false          | false
 }
 
+claim every terrain: Terrain { terrain.can_grow == (terrain != :river and terrain != :wood) }
+claim every terrain: Terrain { terrain.is_floodplain == (terrain is :bank | :meadow) }
+
 // Trees only count as a wood beyond the floodplain.
 pub data Land { river: [RiverRow; grid.width], has_trees: [Bool; grid.area] }
 
 // How far north or south of the river a square is. That's 0 in the water and 1 on a bank.
 pub fn Land.distance_to_river(self, place: Place) -> Int {
+  claim result
+    == min((place.row - @river[place.column]).abs(), (place.row - @river[place.column] - 1).abs())
+
   north_row = @river[place.column]
   if place.row < north_row { north_row - place.row } else { max(place.row - north_row - 1, 0) }
 }
 
 pub fn Land.terrain(self, place: Place) -> Terrain {
+  spec rows_away = @distance_to_river(place)
+  claim match result {
+    :river => rows_away == 0
+    :bank => rows_away == 1
+    :meadow => 2 <= rows_away <= 3
+    :field => rows_away > 3 and not @has_trees[place.index()]
+    :wood => rows_away > 3 and @has_trees[place.index()]
+  }
+
   match @distance_to_river(place) {
     0 => :river
     1 => :bank

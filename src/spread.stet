@@ -32,15 +32,49 @@ pub fn Weed.count_differences(self, other: Weed) -> Size {
 }
 
 // How old the square's patch will be today, if it lasts.
-pub fn Weed.age(self, place: Place) -> Age? { calendar.age_today(try @at(place)) }
+pub fn Weed.age(self, place: Place) -> Age? {
+  claim if @at(place) is some(rooted) {
+    result is some(age) and rooted + age == 2026
+  } else {
+    result is none
+  }
+
+  calendar.age_today(try @at(place))
+}
 
 // A patch sets seed from the year after it took root.
 pub fn Weed.is_seeding(self, place: Place, year: Year) -> Bool {
   @at(place) is some(rooted) and rooted < year
 }
 
+// The rules as the help gives them: whether this season takes seed from one square to another.
+pub spec fn carries(valley: Valley, when: When, from: Place, to: Place) -> Bool {
+  opaque
+
+  record = valley.record(when.year)
+  from_water = valley.land.distance_to_river(from)
+  match when.season {
+    :spring => {
+      is_covered = match record.flood.level {
+        :dry => false
+        :low => valley.land.terrain(from) == :bank
+        :high => valley.land.terrain(from) is :bank | :meadow
+      }
+
+      is_covered
+        and to.column == from.column + record.flood.carry
+        and valley.land.distance_to_river(to) == from_water
+    }
+    :summer => record.route.find(from) is some(at) and record.route.get(at + 5) == some(to)
+    :autumn => grid.lies(from, record.wind.toward, record.wind.carry, to)
+    :winter => (to.column - from.column).abs() + (to.row - from.row).abs() == 1
+  }
+}
+
 // Where this season would take the seed of a patch at `from`, whether or not it can grow there.
 pub fn destinations(valley: Valley, when: When, from: Place) -> List<Place> {
+  claim every to: Place { result.has(to) == carries(valley, when, from, to) }
+
   record = valley.record(when.year)
   match when.season {
     :spring => washed_to(valley, when.year, from)
@@ -52,6 +86,11 @@ pub fn destinations(valley: Valley, when: When, from: Place) -> List<Place> {
 
 // The squares whose seed this season would take to `to`.
 pub fn origins(valley: Valley, when: When, to: Place) -> List<Place> {
+  claim every from: Place {
+    result.has(from) == (valley.land.terrain(from).can_grow and carries(valley, when, from, to))
+  }
+
+  proof grid.no_square_is_left_out()
   grid.places.filter(from => {
     valley.land.terrain(from).can_grow and destinations(valley, when, from).has(to)
   })
@@ -75,6 +114,11 @@ fn mown_to(route: Route, from: Place) -> Place? { route.get((try route.find(from
 
 // A high flood tears out whatever grows on the banks, though it still carries off the seed.
 pub fn is_torn_out(valley: Valley, when: When, place: Place) -> Bool {
+  claim result
+    == (when.season == :spring
+      and valley.record(when.year).flood.level == :high
+      and valley.land.distance_to_river(place) == 1)
+
   when.season == :spring
     and valley.record(when.year).flood.level == :high
     and valley.land.terrain(place) == :bank
@@ -120,7 +164,7 @@ fn next_patch(valley: Valley, when: When, place: Place, patch: Year?, has_seed: 
 
 spec fn is_reached(valley: Valley, weed: Weed, when: When, place: Place) -> Bool {
   any from in grid.places {
-    weed.is_seeding(from, when.year) and destinations(valley, when, from).has(place)
+    weed.at(from) is some(rooted) and rooted < when.year and carries(valley, when, from, place)
   }
 }
 

@@ -22,7 +22,11 @@ pub data Record { flood: Flood, route: Route, wind: Wind }
 
 pub data Valley { land: Land, records: List<Record> } where records.size == calendar.year_count
 
-pub fn Valley.record(self, year: Year) -> read Record { @records[year - calendar.first_year] }
+pub fn Valley.record(self, year: Year) -> read Record {
+  claim result == @records[year - 2019]
+
+  @records[year - calendar.first_year]
+}
 
 pub fn Valley.is_flooded(self, place: Place, year: Year) -> Bool {
   1 <= @land.distance_to_river(place) <= @record(year).flood.level.depth
