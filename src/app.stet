@@ -44,6 +44,8 @@ pub type App {
   pub dialog: Dialog? = none,
   pub readonly has_quit: Bool = false,
 }
+  // The count in the title bar is never out of date.
+  claim @open_histories == deduction.histories(@inquiry.valley, @inquiry.surveys).size
 
 pub fn App.new(number: ValleyNumber) -> App { App.with_inquiry(number, puzzle.deal(number)) }
 
@@ -52,7 +54,7 @@ pub fn App.with_inquiry(number: ValleyNumber, inquiry: Inquiry) -> App {
 }
 
 fn count_histories(inquiry: Inquiry) -> Size {
-  deduction.fitting(deduction.all_outcomes(inquiry.valley), inquiry.surveys).size
+  deduction.histories(inquiry.valley, inquiry.surveys).size
 }
 
 pub fn App.move_cursor(edit self, direction: Direction) {

@@ -4,6 +4,29 @@ import ./spread { Landing, Weed }
 import ./survey { Survey }
 import ./valley { Valley }
 
+// The different valleys that the surveys leave open.
+pub fn histories(valley: Valley, surveys: [Survey]) -> List<Weed> {
+  // None is missed, made up or counted twice.
+  claim every landing: Landing {
+    if valley.land.terrain(landing.place).is_floodplain
+        and survey.fits(spread.weed_today(valley, landing), surveys) {
+      result.has(spread.weed_today(valley, landing))
+    }
+  }
+
+  claim every today in result { survey.fits(today, surveys) }
+  claim every today in result {
+    any landing: Landing {
+      valley.land.terrain(landing.place).is_floodplain
+        and spread.weed_today(valley, landing) == today
+    }
+  }
+
+  claim result.all_distinct(today => today)
+
+  fitting(all_outcomes(valley), surveys)
+}
+
 // Today's valley for each landing that the player could pick.
 pub fn all_outcomes(valley: Valley) -> List<Weed> {
   all_landings(valley).map(landing => spread.weed_today(valley, landing))
@@ -27,6 +50,8 @@ pub fn fitting(outcomes: [Weed], surveys: [Survey]) -> List<Weed> {
   claim every today: Weed {
     result.has(today) == (outcomes.has(today) and survey.fits(today, surveys))
   }
+
+  claim result.all_distinct(today => today)
 
   var found = List<Weed>()
   for today in outcomes {

@@ -1,5 +1,6 @@
 // One search for the source. Only this module can see the truth, and it gives it out through
 // surveys until the player has reported.
+import ./deduction
 import ./grid { Place }
 import ./spread { Landing, weed_today }
 import ./survey { Survey }
@@ -17,6 +18,8 @@ pub type Inquiry {
   pub readonly opening_count: Size,
   pub readonly report: Report? = none,
 }
+  // The weed landed where the player can land a guess.
+  claim @valley.land.terrain(@source.place).is_floodplain
   // Every survey gives the age that the true history leaves in its square today.
   claim every found in @surveys { found.age == weed_today(@valley, @source).age(found.place) }
   // The player never gets more surveys than she's allowed.
@@ -35,6 +38,8 @@ pub table Refusal  | message: Str {
 }
 
 pub fn Inquiry.new(valley: Valley, source: Landing, surveyed: [Place]) -> Inquiry {
+  proved require valley.land.terrain(source.place).is_floodplain
+
   claim result.surveys_left() == 3 and result.report is none
 
   today = weed_today(valley, source)
@@ -106,4 +111,12 @@ pub proof fn a_winning_guess_fits(inquiry: Inquiry, guess: Landing) {
   require weed_today(inquiry.valley, guess) == weed_today(inquiry.valley, inquiry.source)
 
   claim survey.fits(weed_today(inquiry.valley, guess), inquiry.surveys)
+}
+
+// The truth is always among the histories that are counted, so the count never falls to none.
+pub proof fn the_truth_is_counted(inquiry: Inquiry) {
+  claim deduction.histories(inquiry.valley, inquiry.surveys)
+    .has(weed_today(inquiry.valley, inquiry.source))
+
+  a_winning_guess_fits(inquiry, inquiry.source)
 }

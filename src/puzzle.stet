@@ -23,9 +23,7 @@ const tries_per_valley = 200
 
 pub fn deal(number: ValleyNumber) -> Inquiry {
   // The opening surveys leave more than one history, but no more than the player can tell apart.
-  claim 2
-    <= deduction.fitting(deduction.all_outcomes(result.valley), result.surveys).size
-    <= result.surveys_left() + 1
+  claim 2 <= deduction.histories(result.valley, result.surveys).size <= result.surveys_left() + 1
 
   var rng = random.new(number)
   loop {

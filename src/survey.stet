@@ -51,6 +51,8 @@ pub fn age_words(age: Age?) -> Text {
 }
 
 pub fn fits(today: Weed, surveys: [Survey]) -> Bool {
+  claim result == every found in surveys { today.age(found.place) == found.age }
+
   surveys.all(survey => survey.judge(today) == :agrees)
 }
 
