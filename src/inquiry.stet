@@ -120,3 +120,18 @@ pub proof fn the_truth_is_counted(inquiry: Inquiry) {
 
   a_winning_guess_fits(inquiry, inquiry.source)
 }
+
+// Some landing always fits the surveys, and once one history is left, any landing that fits wins.
+pub proof fn the_last_history_wins(inquiry: Inquiry) {
+  require deduction.histories(inquiry.valley, inquiry.surveys).size <= 1
+
+  claim survey.fits(weed_today(inquiry.valley, inquiry.source), inquiry.surveys)
+  claim every guess: Landing {
+    if inquiry.valley.land.terrain(guess.place).is_floodplain
+        and survey.fits(weed_today(inquiry.valley, guess), inquiry.surveys) {
+      weed_today(inquiry.valley, guess) == weed_today(inquiry.valley, inquiry.source)
+    }
+  }
+
+  the_truth_is_counted(inquiry)
+}

@@ -1,10 +1,13 @@
 // Deals a puzzle: a valley, a true landing, and surveys that leave a few histories open.
+part fairness
+
 import random
 import ./calendar
 import ./deduction
 import ./grid { Place }
 import ./inquiry { Inquiry }
 import ./spread { Landing, Weed }
+import ./survey { Survey }
 import ./valley { Valley }
 
 // The same number always gives the same puzzle.
@@ -24,6 +27,7 @@ const tries_per_valley = 200
 pub fn deal(number: ValleyNumber) -> Inquiry {
   // The opening surveys leave more than one history, but no more than the player can tell apart.
   claim 2 <= deduction.histories(result.valley, result.surveys).size <= result.surveys_left() + 1
+  claim result.surveys_left() == 3 and result.report is none
 
   var rng = random.new(number)
   loop {
@@ -38,7 +42,9 @@ pub fn deal(number: ValleyNumber) -> Inquiry {
 }
 
 fn propose(valley: Valley, edit rng: random.Rng) -> Inquiry? {
-  claim if result is some(proposal) { proposal.valley == valley and proposal.surveys_left() == 3 }
+  claim if result is some(proposal) {
+    proposal.valley == valley and proposal.surveys_left() == 3 and proposal.report is none
+  }
 
   source = try rng.choice(deduction.all_landings(valley))
   today = spread.weed_today(valley, source)

@@ -38,3 +38,8 @@ test "the same number deals the same puzzle, and another number a different one"
   expect deal(7).valley == deal(7).valley and deal(7).surveys == deal(7).surveys
   expect deal(7).valley != deal(8).valley
 }
+
+// The proof is about calls that return, so this is what shows that they do.
+test "the strategy that's proved to win runs to its end" {
+  expect careful_play_wins(each(10, 777, 2_147_483_648))
+}
