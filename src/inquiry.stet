@@ -1,5 +1,7 @@
 // One search for the source. Only this module can see the truth, and it gives it out through
 // surveys until the player has reported.
+part inquiry_secrecy
+
 import ./deduction
 import ./grid { Place }
 import ./spread { Landing, weed_today }
@@ -47,13 +49,30 @@ pub fn Inquiry.new(valley: Valley, source: Landing, surveyed: [Place]) -> Inquir
   Inquiry { valley, source, surveys, opening_count: surveys.size }
 }
 
-pub fn Inquiry.surveys_left(self) -> Size { @opening_count + survey_allowance - @surveys.size }
+pub fn Inquiry.surveys_left(self) -> Size {
+  claim @surveys.size + result == @opening_count + 3
+
+  @opening_count + survey_allowance - @surveys.size
+}
 
 pub fn Inquiry.survey_at(self, place: Place) -> Survey? {
   @surveys.first_where(found => found.place == place)
 }
 
+// Whether what a refusal says is true.
+pub spec fn Inquiry.applies(self, refusal: Refusal, place: Place) -> Bool {
+  match refusal {
+    :closed => @report is not none
+    :already_surveyed => any found in @surveys { found.place == place }
+    :barren => @valley.land.terrain(place) is :river | :wood
+    :no_surveys_left => @surveys.size == @opening_count + 3
+    :out_of_reach => not @valley.land.terrain(place).is_floodplain
+  }
+}
+
 pub fn Inquiry.survey_refusal(self, place: Place) -> Refusal? {
+  claim if result is some(refusal) { refusal != :out_of_reach and @applies(refusal, place) }
+
   if @report is not none { return :closed }
   if @surveys.any(found => found.place == place) { return :already_surveyed }
   if @surveys_left() == 0 { return :no_surveys_left }
@@ -83,6 +102,10 @@ pub fn Inquiry.survey(edit self, place: Place) -> Survey {
 }
 
 pub fn Inquiry.landing_refusal(self, place: Place) -> Refusal? {
+  claim if result is some(refusal) {
+    refusal is :closed | :out_of_reach and @applies(refusal, place)
+  }
+
   if @report is not none { return :closed }
   if not @valley.land.terrain(place).is_floodplain { return :out_of_reach }
   none
