@@ -1,4 +1,6 @@
 // The state of the interface, and what the player can do to it.
+part app_secrecy
+
 import ./calendar { When }
 import ./deduction
 import ./grid { Direction, Place }

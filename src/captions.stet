@@ -89,3 +89,16 @@ fn flood_story(flood: Flood) -> Text {
     :high => "a high flood carries seed {flood.carry} east and strips the banks."
   }
 }
+
+// No caption depends on the source until the report is in. Any new one belongs here too.
+pub proof fn captions_keep_the_secret(one: App, other: App) {
+  require one.looks_like(other)
+
+  claim progress_line(one) == progress_line(other)
+  claim cursor_line(one) == cursor_line(other)
+  claim origins_line(one) == origins_line(other)
+  claim guess_line(one) == guess_line(other)
+  claim other_guess_hint(one) == other_guess_hint(other)
+  claim comparison_line(one) == comparison_line(other)
+  claim season_line(one) == season_line(other)
+}

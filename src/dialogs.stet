@@ -104,3 +104,10 @@ fn outcome_words(inquiry: Inquiry) -> (Text, Text) {
   used = (inquiry.surveys.size - inquiry.opening_count).with_noun("survey", "surveys")
   ("You found the source", "{truth} {verdict} You used {used}.")
 }
+
+// Asking to report, and then backing out, can't be used to test a guess against the truth.
+pub proof fn questions_keep_the_secret(one: App, other: App, action: Action) {
+  require one.looks_like(other)
+
+  claim question(one, action) == question(other, action)
+}

@@ -135,3 +135,10 @@ fn mower_arrow(route: Route, place: Place) -> Char? {
   next = route.get((try route.find(place)) + 1) else return '•'
   Direction.all.first_where(direction => place.moved(direction, 1) == next)?.arrow
 }
+
+// Until the report is in, neither a square's characters nor its colors depend on the source.
+pub proof fn tiles_keep_the_secret(one: App, other: App, place: Place) {
+  require one.looks_like(other)
+
+  claim tile_at(one, Scene.new(one), place) == tile_at(other, Scene.new(other), place)
+}

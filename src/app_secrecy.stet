@@ -1,0 +1,67 @@
+// The proof that the interface learns nothing about the source. The game never calls any of this.
+part of app
+
+// Two open games that differ in nothing but their hidden source.
+pub spec fn App.looks_like(self, other: App) -> Bool {
+  @inquiry.looks_like(other.inquiry) and identical(App { ..self, inquiry: other.inquiry }, other)
+}
+
+// All that the keys can do without a y. Any new pub method that edits an App belongs here too.
+pub type Move =
+  | move_cursor(Direction)
+  | go_to(When)
+  | visit_survey(Size)
+  | step_forward
+  | step_back
+  | toggle_play
+  | play_one_season
+  | land_at(Place)
+  | shift_year(i8)
+  | switch_guess
+  | toggle_comparing
+  | ask_to_survey
+  | ask_to_report
+  | ask_to_leave(Action)
+
+fn App.make(edit self, move: Move) {
+  match move {
+    :move_cursor(direction) => @move_cursor(direction)
+    :go_to(when) => @go_to(when)
+    :visit_survey(index) => @visit_survey(index)
+    :step_forward => @step_forward()
+    :step_back => @step_back()
+    :toggle_play => @toggle_play()
+    :play_one_season => @play_one_season()
+    :land_at(place) => @land_at(place)
+    :shift_year(years) => @shift_year(years)
+    :switch_guess => @switch_guess()
+    :toggle_comparing => @toggle_comparing()
+    :ask_to_survey => @ask_to_survey()
+    :ask_to_report => @ask_to_report()
+    :ask_to_leave(action) => @ask_to_leave(action)
+  }
+}
+
+pub fn moves_keep_the_secret(edit one: App, edit other: App, move: Move) -> ProofOnly<Bool>
+    fails nothing {
+  proved require one.looks_like(other)
+
+  claim result
+
+  one.make(move)
+  other.make(move)
+  proof_only(one.looks_like(other))
+}
+
+// The count of histories and the notice give away no more than the survey itself.
+pub fn surveying_keeps_the_secret(edit one: App, edit other: App, place: Place) -> ProofOnly<Bool>
+    fails nothing {
+  proved require one.looks_like(other)
+
+  claim result
+
+  one.carry_out(:survey(place))
+  other.carry_out(:survey(place))
+  found_the_same = one.inquiry.surveys.last()?.age == other.inquiry.surveys.last()?.age
+  proof_only(one.looks_like(other) or not found_the_same)
+}
