@@ -1,28 +1,12 @@
 // These tests play the game through its keys, with no terminal.
+import ./deduction
 import ./fixtures { landing, square }
 import ./help
 import ./inquiry { Inquiry }
+import ./playing { Player, tile }
 import ./puzzle
-
-type Player { app: App, session: ui.Session }
-
-fn Player.new(size: (Int, Int) = (80, 24), valley: puzzle.ValleyNumber = 1) -> Player {
-  Player { app: App.new(valley), session: ui.Session.new(size) }
-}
-
-// Types these keys, and returns the text on the screen.
-fn Player.press(edit self, keys: Str) -> Text {
-  @session.send_keys(keys, uses_alt: false)
-  @session.render((edit provider) => with ui.View = edit provider { show(edit @app) }).text()
-}
-
-// Walks the cursor to a square, and then types these keys.
-fn Player.press_at(edit self, name: Str, keys: Str) -> Text {
-  (from, to) = (@app.cursor, square(name))
-  across = (if to.column < from.column { "h" } else { "l" }).repeat((to.column - from.column).abs())
-  down = (if to.row < from.row { "k" } else { "j" }).repeat((to.row - from.row).abs())
-  @press(across + down + keys)
-}
+import ./spread
+import ./survey
 
 // Lets this many beats of playing go by.
 fn Player.wait(edit self, beats: Size) -> Text {
@@ -32,13 +16,6 @@ fn Player.wait(edit self, beats: Size) -> Text {
   }
 
   @press("")
-}
-
-// The two characters that the map shows for a square.
-fn tile(screen: Str, name: Str) -> Text {
-  place = square(name)
-  cells = screen.lines()[2 + place.row].pad_end(80).char_list()
-  "{cells[3 + 2 * place.column]}{cells[4 + 2 * place.column]}"
 }
 
 fn screen_after(keys: Str) -> Text {
@@ -220,15 +197,59 @@ test "the screen is the same whichever fitting history is true" (choices: List<u
   set_time_limit(120s)
   dealt = puzzle.deal(1)
   squares = dealt.surveys.map(found => found.place)
-  var players = [landing("T7", 2020), landing("O13", 2019)].map(source => Player {
-    app: App.with_inquiry(1, Inquiry.new(dealt.valley, source, squares)),
-    session: ui.Session.new((80, 24)),
+  var players = [landing("T7", 2020), landing("O13", 2019)].map(source => {
+    Player.with_inquiry(Inquiry.new(dealt.valley, source, squares))
   })
 
   // These keys leave out y, so nothing is surveyed or reported.
   for choice in choices.first_items(60) {
     expect players[0].press(key_for(choice)) == players[1].press(key_for(choice))
   }
+}
+
+fn expect_one_screen(edit players: List<Player>, keys: Str) {
+  expected = players[0].frame_after(keys).runs()
+  for at in 1..players.size { expect players[at].frame_after(keys).runs() == expected }
+}
+
+// Between them, these valleys have landings in every year that fit.
+test "new surveys give away only what they find, in words or in colors" {
+  set_time_limit(120s)
+  dealt = puzzle.deal(each(1, 2, 3, 4))
+  sources = deduction.all_landings(dealt.valley).filter(source => {
+    survey.fits(spread.weed_today(dealt.valley, source), dealt.surveys)
+  })
+
+  opening = dealt.surveys.map(found => found.place)
+  var players =
+    sources.map(source => Player.with_inquiry(Inquiry.new(dealt.valley, source, opening)))
+
+  outcomes = sources.map(source => spread.weed_today(dealt.valley, source))
+  undisputed = grid.places.filter(place => {
+    not opening.has(place)
+      and outcomes[0].age(place) is not none
+      and outcomes.all(today => today.age(place) == outcomes[0].age(place))
+  })
+
+  // Each round looks at both guesses, the dialogs and the refusals, and then surveys. The last
+  // survey is refused.
+  for place in undisputed[..4] {
+    for guess in [sources[0], sources[sources.size - 1]] {
+      for edit player in players { player.guess(guess) }
+      for keys in ["r", "n\t"] { expect_one_screen(edit players, keys) }
+    }
+
+    for keys in ["c", "1", "s"] { expect_one_screen(edit players, keys) }
+    for edit player in players {
+      player.jump_to(grid.Place { column: 0, row: dealt.valley.land.river[0] })
+    }
+
+    for keys in ["\r", "s"] { expect_one_screen(edit players, keys) }
+    for edit player in players { player.jump_to(place) }
+    for keys in ["s", "y"] { expect_one_screen(edit players, keys) }
+  }
+
+  expect players.size >= 3 and players.all(player => player.app.inquiry.surveys.size == 9)
 }
 
 test "no run of keys breaks the game or overflows a line" (steps: List<(u8, Bool)>) {

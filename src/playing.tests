@@ -1,0 +1,60 @@
+// Plays the game through its keys, with no terminal.
+import extra/term_ui as ui
+import extra/tui
+import ./app { App }
+import ./fixtures { square }
+import ./grid { Place }
+import ./inquiry { Inquiry }
+import ./puzzle
+import ./spread { Landing }
+import ./view
+
+pub data Player { app: App, session: ui.Session }
+
+pub fn Player.new(size: (Int, Int) = (80, 24), valley: puzzle.ValleyNumber = 1) -> Player {
+  Player { app: App.new(valley), session: ui.Session.new(size) }
+}
+
+pub fn Player.with_inquiry(inquiry: Inquiry) -> Player {
+  Player { app: App.with_inquiry(1, inquiry), session: ui.Session.new((80, 24)) }
+}
+
+// Types these keys, and returns the text on the screen.
+pub fn Player.press(edit self, keys: Str) -> Text { @frame_after(keys).text() }
+
+// The same, but with the colors.
+pub fn Player.frame_after(edit self, keys: Str) -> tui.Frame {
+  @session.send_keys(keys, uses_alt: false)
+  @session.render((edit provider) => with ui.View = edit provider { view.show(edit @app) })
+}
+
+// Walks the cursor to a square, and then types these keys.
+pub fn Player.press_at(edit self, name: Str, keys: Str) -> Text {
+  (from, to) = (@app.cursor, square(name))
+  across = (if to.column < from.column { "h" } else { "l" }).repeat((to.column - from.column).abs())
+  down = (if to.row < from.row { "k" } else { "j" }).repeat((to.row - from.row).abs())
+  @press(across + down + keys)
+}
+
+// Every key draws the whole screen, so long tests use these two to get about without any.
+pub fn Player.jump_to(edit self, place: Place) {
+  while @app.cursor.column != place.column {
+    @app.move_cursor(if @app.cursor.column < place.column { :east } else { :west })
+  }
+
+  while @app.cursor.row != place.row {
+    @app.move_cursor(if @app.cursor.row < place.row { :south } else { :north })
+  }
+}
+
+pub fn Player.guess(edit self, landing: Landing) {
+  @app.shift_year(i8(landing.year - @app.landing_year))
+  @app.land_at(landing.place)
+}
+
+// The two characters that the map shows for a square.
+pub fn tile(screen: Str, name: Str) -> Text {
+  place = square(name)
+  cells = screen.lines()[2 + place.row].pad_end(80).char_list()
+  "{cells[3 + 2 * place.column]}{cells[4 + 2 * place.column]}"
+}
