@@ -52,9 +52,12 @@ pub fn Player.guess(edit self, landing: Landing) {
   @app.land_at(landing.place)
 }
 
-// The two characters that the map shows for a square.
-pub fn tile(screen: Str, name: Str) -> Text {
-  place = square(name)
-  cells = screen.lines()[2 + place.row].pad_end(80).char_list()
-  "{cells[3 + 2 * place.column]}{cells[4 + 2 * place.column]}"
+// The two characters that the map shows for each square, in reading order.
+pub fn tiles(screen: Str) -> List<Text> {
+  screen.lines()[2..18].flat_map(line => {
+    cells = line.pad_end(80).char_list()
+    List.filled_by(24, column => "{cells[3 + 2 * column]}{cells[4 + 2 * column]}")
+  })
 }
+
+pub fn tile(screen: Str, name: Str) -> Text { tiles(screen)[square(name).index()] }

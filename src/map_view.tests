@@ -1,0 +1,86 @@
+// These read the map off the screen, as the player does.
+import random
+import ./inquiry { Inquiry }
+import ./playing { Player, tiles }
+import ./spread { Landing }
+
+// Nothing covers this player's map: she has no surveys, and no seed can reach her cursor.
+fn player_with_clear_map(seed: u32) -> Player {
+  var rng = random.new(seed)
+  drawn = valley.generate(edit rng)
+  source = Landing { place: Place { column: 0, row: drawn.land.river[0] - 1 }, year: 2020 }
+  var player = Player.with_inquiry(Inquiry.new(drawn, source, []))
+  player.jump_to(Place { column: 0, row: drawn.land.river[0] })
+  player
+}
+
+fn Player.tiles_in(edit self, when: When) -> List<Text> {
+  @app.go_to(when)
+  tiles(@press(""))
+}
+
+// The legend in the help.
+table legend(terrain: Terrain) -> Str {
+  :river  => "~~"
+  :bank   => ": "
+  :meadow => ". "
+  :field  => "  "
+  :wood   => "^^"
+}
+
+// Returns none if the tile has no arrow.
+fn pointing(shown: Str) -> Direction? {
+  match shown.char_list()[1] {
+    '↑' => :north
+    '↗' => :northeast
+    '→' => :east
+    '↘' => :southeast
+    '↓' => :south
+    '↙' => :southwest
+    '←' => :west
+    '↖' => :northwest
+    else => none
+  }
+}
+
+test "the map shows the ground, and each spring's flood over it" {
+  var player = player_with_clear_map(each(1, 2, 3))
+  drawn = player.app.inquiry.valley
+  terrains = grid.places.map(place => drawn.land.terrain(place))
+  expect player.tiles_in(calendar.today) == terrains.map(terrain => "{legend(terrain)}")
+  for index, record in drawn.records {
+    for at, shown in player.tiles_in(When { year: 2019 + index, season: :spring }) {
+      expect shown == match (terrains[at], record.flood.level) {
+        (:bank, :low | :high) => ":~"
+        (:meadow, :high) => ".~"
+        (terrain, _) => legend(terrain)
+      }
+    }
+  }
+}
+
+test "following each summer's arrows retraces the mower's route" {
+  var player = player_with_clear_map(each(1, 2, 3))
+  for index, record in copy player.app.inquiry.valley.records {
+    shown = player.tiles_in(When { year: 2019 + index, season: :summer })
+    expect shown.count(square => pointing(square) is not none) == record.route.size - 1
+
+    var place = record.route[0]
+    for next in record.route[1..] {
+      expect pointing(shown[place.index()]) is some(direction) and place.moved(direction, 1) == next
+      place = next
+    }
+
+    expect shown[place.index()].ends_with("•")
+  }
+}
+
+// A valley has one wind from each direction.
+test "each autumn's arrows point the way that the wind blew" {
+  var player = player_with_clear_map(1)
+  for index, record in copy player.app.inquiry.valley.records {
+    arrows = player.tiles_in(When { year: 2019 + index, season: :autumn })
+      .filter_map(shown => pointing(shown))
+    expect Set.of(arrows) == Set.of([record.wind.toward])
+  }
+}
