@@ -65,10 +65,15 @@ pub fn App.move_cursor(edit self, direction: Direction) {
 
 // The guess's weed at the end of a season.
 pub fn App.weed_at(self, when: When) -> Weed {
+  // A guess is run by the function that runs the truth, in the same valley.
+  claim if @guess is some(landing) { result == spread.weed_at(@inquiry.valley, landing, when) }
+
   spread.weed_at(@inquiry.valley, @guess else return spread.no_weed, when)
 }
 
 pub fn App.other_weed_today(self) -> Weed {
+  claim if @other_guess is some(landing) { result == spread.weed_today(@inquiry.valley, landing) }
+
   spread.weed_today(@inquiry.valley, @other_guess else return spread.no_weed)
 }
 
@@ -79,6 +84,13 @@ pub fn App.title(self, slot: Slot) -> Text {
 
 // How the guess measures up to a survey, as far as it has been run.
 pub fn App.verdict(self, found: Survey) -> Verdict? {
+  // In any season, a verdict is the one that the guess earns today.
+  claim if result is some(verdict) {
+    @guess is some(landing) and verdict == found.judge(spread.weed_today(@inquiry.valley, landing))
+  }
+
+  claim if @guess is not none and @when == calendar.today { result is not none }
+
   if @guess is none { return none }
   found.judge_so_far(@weed_at(@when), @weed_at(calendar.today), @when)
 }
@@ -99,6 +111,14 @@ pub fn App.visit_survey(edit self, index: Size) {
 
 // Where seed could have come from to reach the cursor, in the season that the map shows.
 pub fn App.seed_origins(self) -> List<Place> {
+  spec ground = @inquiry.valley.land
+  claim every from: Place {
+    result.has(from)
+      == (ground.terrain(from).can_grow
+        and ground.terrain(@cursor).can_grow
+        and spread.carries(@inquiry.valley, @when, from, @cursor))
+  }
+
   if not @inquiry.valley.land.terrain(@cursor).can_grow { return [] }
   spread.origins(@inquiry.valley, @when, @cursor)
 }

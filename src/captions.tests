@@ -1,4 +1,8 @@
 import ./calendar { When }
+import ./fixtures { landing, square, straight_valley }
+import ./grid
+import ./inquiry { Inquiry }
+import ./playing { Player, tiles }
 
 // README.md shows this valley's records.
 test "the line below the map tells each season's record" {
@@ -18,4 +22,58 @@ test "the line below the map tells each season's record" {
     game.go_to(When { year, season })
     expect season_line(game) == story
   }
+}
+
+test "the player is shown every square that seed could come from, and no other" {
+  var player = Player.with_inquiry(Inquiry.new(straight_valley(:high), landing("C5", 2022), []))
+  cases: List<(calendar.Season, Text, Text)> = [
+    (:spring, "G7", "C7, C10"),  // from both banks
+    (:spring, "G12", "C5, C12"),
+    (:spring, "G4", ""),  // above the flood
+    (:spring, "D7", ""),  // from off the map
+    (:summer, "H5", "C5"),
+    (:summer, "E5", ""),  // too near the start of the route
+    (:autumn, "C4", "C7"),
+    (:autumn, "C5", ""),  // from the river
+    (:autumn, "H2", ""),  // into a wood
+    (:winter, "C7", "C6, B7, D7"),
+    (:winter, "H3", "G3, I3, H4"),
+  ]
+
+  for (season, name, origins) in cases {
+    player.jump_to(square(name))
+    player.app.go_to(When { year: 2023, season })
+    screen = player.press("")
+    expect screen.contains(
+      if origins.is_empty() {
+        "No seed can take root here this {season.name}."
+      } else {
+        "Seed can come here from {origins}."
+      }
+    )
+
+    shown = tiles(screen)
+    starred = grid.places.filter(place => shown[place.index()].ends_with("*"))
+    expect starred.map(place => place.name()).join(", ")
+      == if season == :winter { "" } else { origins }
+  }
+}
+
+test "the captions follow the guess as far as it has been run" {
+  var player =
+    Player.with_inquiry(Inquiry.new(straight_valley(:dry), landing("C5", 2022), [square("H5")]))
+  player.guess(landing("C5", 2021))
+  player.jump_to(square("H5"))
+  expect player.press(".").contains("H5 meadow · survey: 3 years · guess: bare")
+
+  mown = player.press(".")
+  expect mown.contains("H5 meadow · survey: 3 years · guess: 4 years")
+  expect mown.contains("Guess A: C5 in 2021, 2 patches, 0✓ 1✗ so far")
+}
+
+test "the title bar says whether the report won" {
+  (name, ending) = each(("C5", "source found"), ("D5", "source missed"))
+  var player = Player.with_inquiry(Inquiry.new(straight_valley(:dry), landing("C5", 2022), []))
+  player.guess(landing(name, 2022))
+  expect player.press("ry").lines()[0].ends_with(ending)
 }

@@ -84,3 +84,46 @@ test "each autumn's arrows point the way that the wind blew" {
     expect Set.of(arrows) == Set.of([record.wind.toward])
   }
 }
+
+// Returns none if there's no digit on that side of the tile.
+fn digit(shown: Str, side: Size) -> Int? { "{shown.char_list()[side]}".to_int() }
+
+test "in every season, the digits are the guess's patches, and the new ones are marked" {
+  var player = player_with_clear_map(each(1, 2))
+  drawn = player.app.inquiry.valley
+  guess = Landing { place: Place { column: 5, row: drawn.land.river[5] - 2 }, year: 2019 }
+  player.guess(guess)
+
+  var before = spread.no_weed
+  for when in calendar.seasons {
+    weed = spread.weed_at(drawn, guess, when)
+    for at, shown in player.tiles_in(when) {
+      expect digit(shown, 0) == weed.rooted[at].map(year => 2026 - year)
+      expect shown.ends_with("@") == (at == guess.place.index())
+
+      is_new = weed.rooted[at] is not none and weed.rooted[at] != before.rooted[at]
+      expect shown.ends_with("+")
+        == (is_new and when != calendar.today and at != guess.place.index())
+    }
+
+    before = weed
+  }
+}
+
+test "a comparison gives both ages on just the squares where the guesses differ" {
+  var player = player_with_clear_map(1)
+  drawn = player.app.inquiry.valley
+  older = Landing { place: Place { column: 5, row: drawn.land.river[5] - 2 }, year: 2020 }
+  newer = Landing { place: Place { column: 20, row: drawn.land.river[20] + 3 }, year: 2021 }
+  player.guess(older)
+  _ = player.press("\t")
+  player.guess(newer)
+
+  (left, right) = (spread.weed_today(drawn, newer), spread.weed_today(drawn, older))
+  for at, shown in tiles(player.press("c")) {
+    (age, other_age) = (left.age(grid.places[at]), right.age(grid.places[at]))
+    expect digit(shown, 0) == age
+    expect digit(shown, 1) == if age == other_age { none } else { other_age }
+    expect shown.contains("-") == ((age is none) != (other_age is none))
+  }
+}

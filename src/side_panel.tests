@@ -1,5 +1,7 @@
 // These read the tables off the screen, as the player does.
-import ./playing { Player }
+import ./fixtures { landing, square, straight_valley }
+import ./inquiry { Inquiry }
+import ./playing { Player, tile }
 
 // The words beside the map, on one line of the screen.
 fn panel_words(screen: Str, line: Size) -> Text {
@@ -41,4 +43,33 @@ test "the record of the season on the map is highlighted" {
     expect lit.size == 1 and lit[0].text.trim() == expected
     _ = player.press(",")
   }
+}
+
+// The mower takes the weed five squares east along row 5 each year, and nothing is quicker. From C5
+// in 2022, it reaches H5 in 2023 and W5 this year, but never X5.
+test "each survey says what was found, and which way the guess is wrong" {
+  names = ["H5", "W5", "X5"]
+  var player = Player.with_inquiry(
+    Inquiry.new(straight_valley(:dry), landing("C5", 2022), names.map(name => square(name)))
+  )
+  (guess, verdicts, marks) = each(
+    (landing("C5", 2022), ["✓ agrees", "✓ agrees", "✓ agrees"], "3✓ 0✓ -✓"),
+    (landing("C5", 2021), ["✗ too old", "✗ too old", "✗ extra"], "3✗ 0✗ -✗"),
+    (landing("B5", 2022), ["✗ too young", "✗ missing", "✓ agrees"], "3✗ 0✗ -✓"),
+  )
+
+  player.guess(guess)
+  screen = player.press("t")
+  expect panel_words(screen, 11) == "Survey found your guess"
+  expect panel_words(screen, 12) == "1 H5 3 years {verdicts[0]}"
+  expect panel_words(screen, 13) == "2 W5 0 years {verdicts[1]}"
+  expect panel_words(screen, 14) == "3 X5 bare {verdicts[2]}"
+  expect names.map(name => tile(screen, name)).join(" ") == marks
+  expect screen.contains("fits {marks.count("✓")} of 3")
+}
+
+test "there's a spare row for each survey that's left" {
+  var player = Player.new()
+  expect player.press("").count("not used yet") == 3
+  for left in [2, 1, 0] { expect player.press("syl").count("not used yet") == left }
 }

@@ -28,6 +28,15 @@ pub fn Weed.at(self, place: Place) -> Year? { @rooted[place.index()] }
 pub fn Weed.patch_count(self) -> Size { @rooted.count(year => year is not none) }
 
 pub fn Weed.count_differences(self, other: Weed) -> Size {
+  // The player is told that two guesses leave the same valley only if they'd win or lose together.
+  claim (result == 0) == (self == other)
+
+  prove every index in 0..grid.area { grid.places[index].index() == index }
+  prove every index in 0..grid.area {
+    @at(grid.places[index]) == @rooted[index]
+      and other.at(grid.places[index]) == other.rooted[index]
+  }
+
   grid.places.count(place => @at(place) != other.at(place))
 }
 

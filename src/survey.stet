@@ -17,6 +17,13 @@ pub table Verdict | words: Str {
 
 pub fn Survey.judge(self, today: Weed) -> Verdict {
   claim (result == :agrees) == (today.age(@place) == @age)
+  claim match result {
+    :agrees => true
+    :too_old => today.age(@place) is some(guessed) and @age is some(found) and guessed > found
+    :too_young => today.age(@place) is some(guessed) and @age is some(found) and guessed < found
+    :missing => today.at(@place) is none and @age is not none
+    :extra => today.at(@place) is not none and @age is none
+  }
 
   match (today.age(@place), @age) {
     (none, none) => :agrees
