@@ -56,6 +56,11 @@ pub fn Inquiry.surveys_left(self) -> Size {
 }
 
 pub fn Inquiry.survey_at(self, place: Place) -> Survey? {
+  claim if result is some(found) { found.place == place and @surveys.has(found) }
+  claim if result is none {
+    every found in @surveys { found.place != place }
+  }
+
   @surveys.first_where(found => found.place == place)
 }
 

@@ -61,3 +61,8 @@ pub fn tiles(screen: Str) -> List<Text> {
 }
 
 pub fn tile(screen: Str, name: Str) -> Text { tiles(screen)[square(name).index()] }
+
+// The text of the screen with its borders and line breaks taken out, for reading a dialog.
+pub fn dialog_text(screen: Str) -> Text {
+  screen.lines().filter_map(line => line.split_text("│").get(1)?.trim()).join(" ")
+}

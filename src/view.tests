@@ -3,7 +3,7 @@ import ./deduction
 import ./fixtures { landing, square }
 import ./help
 import ./inquiry { Inquiry }
-import ./playing { Player, tile }
+import ./playing { Player, dialog_text, tile }
 import ./puzzle
 import ./spread
 import ./survey
@@ -126,11 +126,6 @@ test "comparing shows both ages wherever the two guesses differ today" {
   expect compared.contains("the age in Guess B, then in Guess A")
   expect tile(compared, "M9") == "56" and tile(compared, "N9") == "65"
   expect not screen_after("\r\tl\rc" + each("c", ",", "\r")).contains("They differ")
-}
-
-// The text of the screen with its borders and line breaks taken out, for reading a dialog.
-fn dialog_text(screen: Str) -> Text {
-  screen.lines().filter_map(line => line.split_text("│").get(1)?.trim()).join(" ")
 }
 
 // Valley 1's weed landed at T7 in 2020, but U6 in 2020, U7 in 2019 and O13 in 2019 fit its opening

@@ -1,0 +1,34 @@
+import ./playing { Player, dialog_text, tile }
+
+test "no key but y spends a survey or the report, or leaves the search" {
+  var player = Player.new()
+  asking = each("s", "r", "n", "q")
+  _ = player.press(if asking == "r" { "]]\rr" } else { asking })
+  asked = player.app.dialog
+  expect asked is some(:confirm(_))
+
+  before = player.press("")
+  others = List.filled_by(95, at => "{Char(u8(32 + at))}").filter(key => key != "y" and key != "n")
+  expect player.press(others.join("") + "\r\t\x1b[A\x1b[B\x1b[C\x1b[D") == before
+  expect player.app.dialog == asked and not player.session.has_quit()
+}
+
+test "the question about a survey says how many are left" {
+  var player = Player.new()
+  for left in ["3 surveys", "2 surveys", "1 survey"] {
+    expect player.press("ls").contains("You have {left} left.")
+    _ = player.press("y")
+  }
+}
+
+// Valley 1's weed landed at T7 in 2020, and a survey of U6 leaves one other history.
+test "the question about a report names the guess, and doesn't call one of two histories certain" {
+  var player = Player.new()
+  _ = player.press_at("T7", "\rt")
+  expect tile(player.press_at("U6", "sy"), "U6") == "4✓"
+
+  asked = player.press("r")
+  expect asked.contains("Report T7 in 2020?") and dialog_text(asked).contains("one of 2 histories")
+  expect dialog_text(player.press("y"))
+    .contains("Your report matches the valley, patch for patch. You used 1 survey.")
+}
