@@ -6,7 +6,8 @@ pub spec fn App.looks_like(self, other: App) -> Bool {
   @inquiry.looks_like(other.inquiry) and identical(App { ..self, inquiry: other.inquiry }, other)
 }
 
-// All that the keys can do without a y. Any new pub method that edits an App belongs here too.
+// All that the keys can do in an open game, without a y. Any new pub method that edits an App
+// belongs here too.
 pub type Move =
   | move_cursor(Direction)
   | go_to(When)

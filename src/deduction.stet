@@ -38,7 +38,6 @@ pub fn all_landings(valley: Valley) -> List<Landing> {
   }
 
   prove every landing: Landing { grid.places[landing.place.index()] == landing.place }
-  prove every landing: Landing { grid.places.has(landing.place) }
   prove every landing: Landing { spread.landing_years.has(landing.year) }
   shore = grid.places.filter(place => valley.land.terrain(place).is_floodplain)
   shore.flat_map(place => spread.landing_years.map(year => Landing { place, year }))

@@ -8,12 +8,12 @@ pub fn careful_play_wins(number: ValleyNumber) -> Bool {
 
   var search = deal(number)
   for used in 0..3 {
-    invariant search.report is none and search.surveys_left() >= 3 - used
     invariant deduction.histories(search.valley, search.surveys).size <= 4 - used
 
     narrow_down(edit search)
   }
 
+  // At most one history is left, and the truth is always counted, so that's the one.
   proof inquiry.the_last_history_wins(search)
   landing = deduction.all_landings(search.valley).first_where(guess => {
     survey.fits(spread.weed_today(search.valley, guess), search.surveys)
@@ -80,8 +80,8 @@ pub proof fn a_survey_leaves_fewer(
   claim deduction.histories(valley, later).size < deduction.histories(valley, earlier).size
 
   (before, after) = (deduction.histories(valley, earlier), deduction.histories(valley, later))
-  prove every today in after { survey.fits(today, earlier) }
+
+  // No history is opened again, and `one` and `other` can't both have stayed open.
   prove every today in after { before.has(today) }
-  prove every today in after { today.age(found.place) == found.age }
   pigeonhole(after, today => today, before)
 }

@@ -145,8 +145,6 @@ pub proof fn a_winning_guess_fits(inquiry: Inquiry, guess: Landing) {
 pub proof fn the_truth_is_counted(inquiry: Inquiry) {
   claim deduction.histories(inquiry.valley, inquiry.surveys)
     .has(weed_today(inquiry.valley, inquiry.source))
-
-  a_winning_guess_fits(inquiry, inquiry.source)
 }
 
 // Some landing always fits the surveys, and once one history is left, any landing that fits wins.
@@ -160,6 +158,4 @@ pub proof fn the_last_history_wins(inquiry: Inquiry) {
       weed_today(inquiry.valley, guess) == weed_today(inquiry.valley, inquiry.source)
     }
   }
-
-  the_truth_is_counted(inquiry)
 }

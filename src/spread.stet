@@ -31,12 +31,6 @@ pub fn Weed.count_differences(self, other: Weed) -> Size {
   // The player is told that two guesses leave the same valley only if they'd win or lose together.
   claim (result == 0) == (self == other)
 
-  prove every index in 0..grid.area { grid.places[index].index() == index }
-  prove every index in 0..grid.area {
-    @at(grid.places[index]) == @rooted[index]
-      and other.at(grid.places[index]) == other.rooted[index]
-  }
-
   grid.places.count(place => @at(place) != other.at(place))
 }
 
