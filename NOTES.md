@@ -8,6 +8,10 @@
   difference between two landings.
 - **How does a game end?** The spec doesn't say. The player gets one report, since with unlimited
   tries she'd never need a survey. Trying guesses is free.
+- **May the choice of opening surveys hint at the year?** We take it that rule 7 allows that. The
+  first is of a patch that's two or three years younger than the landing, or else three years old,
+  to keep the trail short. A player who knows this can sometimes drop a landing that fits, as in 7
+  of valleys 1 to 40. Hiding it would change the numbered valleys.
 
 ## Rules that must always hold
 1. A survey never lies. It gives the true age of the patch in whole years, or says the square is bare.
@@ -24,6 +28,7 @@
 The game's help (src/help.stet) gives the rules of spread and the keys.
 - The weed lands in the winter that closes a year from 2019 to 2022, on a bank or a meadow. Today is
   the last day of 2026.
+- A high flood still carries the seed of the patches that it tears out.
 - In every season, a digit on the map is the age that the patch will have today, so that it can be
   read against the surveys.
 - A survey stays `?` until the guess has a patch there that lasts to today, or the year in which the

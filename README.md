@@ -44,26 +44,41 @@ It needs a UTF-8 terminal of at least 80 by 24. It's best in 256 colors, and wor
 The game opens with its rules and keys, and `?` brings them back. It saves nothing.
 
 ## How far to trust it
-Proved:
+Proved, for calls that finish:
 - Every survey gives the age that the true history leaves in its square today.
 - You get three new surveys and no more. One is refused only if it's a repeat, it's in the river or
-  a wood, you have none left or you've reported, and a refusal costs nothing.
+  a wood, you have none left or you've reported. A refusal costs nothing, and its reason is true.
 - You get one report. It wins exactly when it leaves every square as the true history does.
-- A guess that would win agrees with every survey, and a ✓ or ✗ that's given partway through a
-  history is the one that it ends with.
+- The truth and your guesses run alike. Each is bare until its landing, and then takes every season
+  in turn.
 - A patch keeps its age until a high flood tears it from a bank. A new one appears exactly where
-  the season carries seed from an older patch to bare ground, and never in the river or a wood.
-  Which patches are old enough to seed, where each season carries it, and each square's terrain are
-  only tested.
+  that season's flood, mower, wind or creeping roots take seed from an earlier year's patch to bare
+  ground, and never in the river or a wood.
+- A guess that would win agrees with every survey. A verdict rightly says which way a guess is
+  wrong, and one that's given partway through a history is the one that it ends with.
+- The squares that seed can come from are just those that can grow a patch, and whose seed that
+  season takes to the cursor. None are given for the river or a wood.
+- The count of histories is up to date, includes the truth, and has each valley that fits just once.
+- You can win any valley that's dealt, without luck: survey where two fitting histories differ until
+  one is left, and report it. This rests on the check below.
+- Until you report, the source affects the moves, refusals, captions, questions and map squares only
+  through the surveys. These proofs list the functions that they cover, so a new one has to be
+  added. They leave out the side panel, the layout and the key bindings, and the dealer's choice of
+  opening surveys (see NOTES.md).
 
-Checked each time a valley is dealt: the opening surveys leave at least two histories and at most
-four. It's proved that this count considers every landing, and that a survey where two histories
-differ rules one out.
+Checked each time a valley is dealt: the opening surveys leave three or four histories. If they
+don't, the dealer tries again.
 
 Only tested:
-- The rules of spread, against worked examples and a separate plain model.
-- That dealing finishes, and that a careful player wins with the surveys that she has.
-- The screen and the keys, including that the screen is the same whichever fitting history is true.
+- That dealing finishes, and that the mower never cuts a square twice.
+- That the screen shows these answers faithfully: the records, the map, and the words for verdicts,
+  hints and refusals. Only a wind's letters and arrow are proved to match its direction.
+- What each key does, and that only `y` agrees.
+- That the whole screen is the same whichever fitting history is true, in four valleys, before and
+  after new surveys.
+
+The rules of spread are also tested against worked examples and a separate plain model. Nothing
+checks that the help's wording matches them.
 
 ## The code
 | In src/ | What it has |
@@ -74,5 +89,6 @@ Only tested:
 | deduction, puzzle | Which histories fit, and dealing a fair puzzle |
 | app | The state of the interface |
 | view, map_view, side_panel, captions, dialogs, help | The screen and its keys |
+| fairness, inquiry_secrecy, app_secrecy | Only proofs: that a valley can be won, and that its source stays hidden |
 
 test/run.stet plays the built program to a win on a real terminal.
