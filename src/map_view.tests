@@ -1,4 +1,5 @@
 // These read the map off the screen, as the player does.
+import colors { ColorSupport }
 import random
 import ./inquiry { Inquiry }
 import ./playing { Player, tiles }
@@ -126,4 +127,25 @@ test "a comparison gives both ages on just the squares where the guesses differ"
     expect digit(shown, 1) == if age == other_age { none } else { other_age }
     expect shown.contains("-") == ((age is none) != (other_age is none))
   }
+}
+
+// The text that a terminal with these colors would draw in the color of its own background.
+fn invisible_text(frame: Frame, palette: ColorSupport) -> Set<Text> {
+  var terminal = tui.Pane.new(80, 24, 0)
+  _ = terminal.push(frame.runs().map(row => tui.format_runs(row, palette)).join("\r\n"))
+
+  var invisible = Set<Text>()
+  for row in terminal.frame(0).runs() {
+    for run in row {
+      blends_in = run.style.color != :usual and run.style.color == run.style.background
+      if blends_in and not run.text.is_blank() { invisible.add(run.text.trim()) }
+    }
+  }
+
+  invisible
+}
+
+test "the marks of banks and meadows can be seen in 16 colors" {
+  var player = Player.new()
+  expect invisible_text(player.frame_after(""), :ansi16).keys() == []
 }
