@@ -1,6 +1,7 @@
 // These read the map off the screen, as the player does.
 import colors { ColorSupport }
 import random
+import ./fixtures { landing }
 import ./inquiry { Inquiry }
 import ./playing { Player, tiles }
 import ./spread { Landing }
@@ -148,4 +149,21 @@ fn invisible_text(frame: Frame, palette: ColorSupport) -> Set<Text> {
 test "the marks of banks and meadows can be seen in 16 colors" {
   var player = Player.new()
   expect invisible_text(player.frame_after(""), :ansi16).keys() == []
+}
+
+// Between them, the seasons have every kind of ground, flood and patch, and every verdict.
+test "all that's drawn can be seen, however many colors the terminal has" {
+  var player = Player.new()
+  player.guess(landing("M9", 2019))
+
+  var frames = List<Frame>()
+  for when in calendar.seasons {
+    player.app.go_to(when)
+    frames.push(player.frame_after(""))
+  }
+
+  frames.push(player.frame_after("\tl\rc"))
+  for palette in ColorSupport.all {
+    expect frames.flat_map(frame => invisible_text(frame, palette).keys()) == []
+  }
 }
