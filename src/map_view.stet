@@ -16,14 +16,15 @@ pub const rows = 1 + grid.height
 // What one square shows.
 data Tile { left: Char, right: Char = ' ', style: Style }
 
+// Two shades of one hue can become the same color on a terminal that has only 16.
 fn colored(color: u8, background: u8) -> Style {
   Style { color: :numbered(color), background: :numbered(background) }
 }
 
 table ground_tile(terrain: Terrain) -> Tile {
   :river  => Tile { left: '~', right: '~', style: colored(75, 25) }
-  :bank   => Tile { left: ':', style: colored(144, 58) }
-  :meadow => Tile { left: '.', style: colored(71, 22) }
+  :bank   => Tile { left: ':', style: colored(187, 58) }
+  :meadow => Tile { left: '.', style: colored(114, 22) }
   :field  => Tile { left: ' ', style: colored(242, 236) }
   :wood   => Tile { left: '^', right: '^', style: colored(29, 233) }
 }
@@ -91,7 +92,7 @@ fn tile_at(app: App, scene: Scene, place: Place) -> Tile {
 // Returns none if neither guess has a patch here.
 fn comparison_tile(place: Place, age: Age?, other_age: Age?) -> Tile? {
   if age == other_age {
-    return Tile { left: age_digit(try age), style: colored(96, 53) }
+    return Tile { left: age_digit(try age), style: colored(248, 53) }
   }
 
   // Two shades keep a row of digits readable as pairs.
