@@ -32,3 +32,10 @@ test "the question about a report names the guess, and doesn't call one of two h
   expect dialog_text(player.press("y"))
     .contains("Your report matches the valley, patch for patch. You used 1 survey.")
 }
+
+test "a report of the right square in the wrong year isn't called the wrong place" {
+  var player = Player.new()
+  lost = player.press_at("T7", "]\rry")
+  expect dialog_text(lost).contains("ashore at T7 in 2020. Your report, T7 in 2021, gets 102")
+  expect not lost.contains("wrong place")
+}
