@@ -1,4 +1,8 @@
+import ./deduction
+import ./fixtures { landing }
+import ./grid
 import ./playing { Player, dialog_text, tile }
+import ./puzzle
 
 test "no key but y spends a survey or the report, or leaves the search" {
   var player = Player.new()
@@ -38,4 +42,25 @@ test "a report of the right square in the wrong year isn't called the wrong plac
   lost = player.press_at("T7", "]\rry")
   expect dialog_text(lost).contains("ashore at T7 in 2020. Your report, T7 in 2021, gets 102")
   expect not lost.contains("wrong place")
+}
+
+// In valley 2, a flood lets a second landing win.
+test "whatever is reported, the ending says truly how it went" {
+  (number, source) = each((1, landing("T7", 2020)), (2, landing("D7", 2021)))
+  dealt = puzzle.deal(u32(number))
+  truth = weed_today(dealt.valley, source)
+  for reported in deduction.all_landings(dealt.valley) {
+    var search = copy dealt
+    search.file_report(reported)
+    (title, story) = outcome_words(search)
+    today = weed_today(dealt.valley, reported)
+    wrong = grid.places.count(place => today.age(place) != truth.age(place))
+
+    expect story.starts_with("The weed came ashore at {source.name()}.")
+    expect title.contains("found") == (wrong == 0)
+    expect title.contains("wrong place") == (wrong > 0 and reported.place != source.place)
+    expect title.contains("wrong year") == (wrong > 0 and reported.place == source.place)
+    expect story.contains("gets {wrong} square") == (wrong > 0)
+    expect story.contains("A flood washed away") == (wrong == 0 and reported != source)
+  }
 }
