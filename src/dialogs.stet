@@ -87,8 +87,13 @@ fn outcome_words(inquiry: Inquiry) -> (Text, Text) {
   if not report.is_win {
     reported = weed_today(inquiry.valley, report.landing)
     wrong = reported.count_differences(weed_today(inquiry.valley, source))
+    is_right_place = report.landing.place == source.place
     return (
-      "The team digs in the wrong place",
+      if is_right_place {
+        "The right place, but the wrong year"
+      } else {
+        "The team digs in the wrong place"
+      },
       "{truth} Your report, {report.landing.name()}, gets {wrong.with_noun("square", "squares")} "
         + "of the valley wrong.",
     )
