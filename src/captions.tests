@@ -77,3 +77,12 @@ test "the title bar says whether the report won" {
   player.guess(landing(name, 2022))
   expect player.press("ry").lines()[0].ends_with(ending)
 }
+
+// Valley 1's weed landed on the bank at T7 in 2020. This spring's flood tore it out, and it grew
+// back.
+test "the true source isn't said to have another age than its survey found" {
+  var player = Player.new()
+  landed = player.press_at("T7", "sy\r")
+  expect landed.contains("T7 bank · survey: 0 years · guess: won't last")
+  expect player.press("t").contains("T7 bank · survey: 0 years · guess: 0 years")
+}
