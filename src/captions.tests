@@ -1,8 +1,9 @@
 import ./calendar { When }
 import ./fixtures { landing, square, straight_valley }
-import ./grid
+import ./grid { Place }
 import ./inquiry { Inquiry }
 import ./playing { Player, tiles }
+import ./spread { Landing }
 
 // README.md shows this valley's records.
 test "the line below the map tells each season's record" {
@@ -85,4 +86,27 @@ test "the true source isn't said to have another age than its survey found" {
   landed = player.press_at("T7", "sy\r")
   expect landed.contains("T7 bank · survey: 0 years · guess: won't last")
   expect player.press("t").contains("T7 bank · survey: 0 years · guess: 0 years")
+}
+
+test "in any season, an age below the map is the one that the guess has there today" {
+  var player = Player.new(valley: each(1, 777))
+  drawn = player.app.inquiry.valley
+  guess = Landing { place: Place { column: 5, row: drawn.land.river[5] - 1 }, year: 2019 }
+  player.guess(guess)
+
+  today = spread.weed_today(drawn, guess)
+  for when in calendar.seasons {
+    player.app.go_to(when)
+    then = spread.weed_at(drawn, guess, when)
+    for place in grid.places.filter(at => at.column % 5 == 0) {
+      player.jump_to(place)
+      (_, some(words)) = cursor_line(player.app).cut_text("guess: ") else panic("there's a guess")
+      match words {
+        "bare" => expect then.at(place) is none
+        "won't last" => expect then.at(place) is not none and then.at(place) != today.at(place)
+        else =>
+          expect then.at(place) == today.at(place) and words == survey.age_words(today.age(place))
+      }
+    }
+  }
 }
