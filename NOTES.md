@@ -29,8 +29,9 @@ The game's help (src/help.stet) gives the rules of spread and the keys.
 - The weed lands in the winter that closes a year from 2019 to 2022, on a bank or a meadow. Today is
   the last day of 2026.
 - A high flood still carries the seed of the patches that it tears out.
-- In every season, a digit on the map is the age that the patch will have today, so that it can be
-  read against the surveys.
+- In every season, a digit on the map is the age that the patch will have today if it lasts, so that
+  it can be read against the surveys. If a flood will tear out the patch at the cursor, the line
+  below the map says "won't last" in place of its age.
 - A survey stays `?` until the guess has a patch there that lasts to today, or the year in which the
   surveyed patch took root is over. A square that's bare in both is settled today.
 - The title bar counts the histories that still fit. Landings that leave the same valley count once.

@@ -21,7 +21,9 @@ pub fn cursor_line(app: App) -> Text {
   }
 
   if app.guess is not none {
-    line.add(" · guess: {survey.age_words(app.weed_at(app.when).age(app.cursor))}")
+    age = app.weed_at(app.when).age(app.cursor)
+    will_be_torn_out = age is not none and age != app.weed_at(calendar.today).age(app.cursor)
+    line.add(" · guess: {if will_be_torn_out { "won't last" } else { survey.age_words(age) }}")
   }
 
   line

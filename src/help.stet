@@ -52,7 +52,7 @@ pub fn text(page: Page) -> Text {
       """
     :map_and_keys => """
       ~~ river    :  bank    .  meadow    ^^ wood    (blank) field
-      4  a patch in your guess, by the age it will have today
+      4  a patch in your guess, by the age it will have today if it lasts
       4+ it took root this season           4@ your landing
       4? a survey (- is bare)               4✓ 4✗ your guess agrees, or not
        * seed from here reaches the cursor this season
