@@ -1,5 +1,5 @@
 // Valleys that are simple enough to work out by hand.
-import ./calendar
+import ./calendar { When, Year }
 import ./grid { Place }
 import ./land { Land }
 import ./spread { Landing, LandingYear }
@@ -23,4 +23,10 @@ pub fn straight_valley(level: valley.FloodLevel) -> Valley {
   }
 
   Valley { land: ground, records: List.filled(calendar.year_count, record) }
+}
+
+// Lists the patches, and the last digit of the year in which each took root.
+pub fn patches(valley: Valley, start: Landing, year: Year, season: calendar.Season) -> Text {
+  weed = spread.weed_at(valley, start, When { year, season })
+  grid.places.filter_map(place => weed.at(place).map(at => "{place.name()}:{at % 10}")).join(" ")
 }

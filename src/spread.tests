@@ -1,11 +1,5 @@
 import random
-import ./fixtures { landing, square, straight_valley }
-
-// Lists the patches, and the last digit of the year in which each took root.
-fn patches(valley: Valley, start: Landing, year: Year, season: calendar.Season) -> Text {
-  weed = weed_at(valley, start, When { year, season })
-  grid.places.filter_map(place => weed.at(place).map(at => "{place.name()}:{at % 10}")).join(" ")
-}
+import ./fixtures { landing, patches, straight_valley }
 
 test "there's nothing before the landing, and one patch after it" {
   expect patches(straight_valley(:low), landing("C7", 2021), 2021, :autumn) == ""
