@@ -40,7 +40,8 @@ pub fn text(page: Page) -> Text {
       Spring  A low flood covers the banks, and a high one the meadows too.
               It carries seed east by the number in the records, and leaves
               it on both sides of the river, as many rows from the water as
-              it began. A high flood first tears out every patch on a bank.
+              it began. A high flood tears out every patch on a bank, but
+              still carries its seed.
       Summer  The mower picks up seed from each patch on its route, and drops
               it {spread.mower_carry} squares further along.
       Autumn  The wind blows seed from every patch, by the direction and the
