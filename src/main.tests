@@ -40,3 +40,11 @@ test "a valley's number has to be a whole number in range" {
   Env.arguments = [each("willow", "-1", "4294967296")]
   expect main() == 2
 }
+
+test "a game that starts on a small terminal says how large it has to be" {
+  run_as_written()
+  Terminal.columns = 60
+  Stdin.after(1s, "\x03")
+  _ = main()
+  expect Stdout.out.contains("at least 80 by 24")
+}
