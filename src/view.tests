@@ -323,3 +323,16 @@ test "valley 777 looks as it does in README.md" {
     Tab Guess B  c compare  s survey  r report  n new  ? help  q quit
     """
 }
+
+test "whatever was on the screen, a small terminal only asks to grow, and the game waits for it" {
+  var player = Player.new()
+  before = player.press(each("", "?", "s", "sy", "\rp", "\rr", "\rry", "n", "q"))
+  player.session.resize(each((79, 24), (80, 23), (20, 6)))
+  shown = player.press("")
+  expect shown.words().list().join(" ")
+    == "Make the terminal at least 80 by 24 to see the valley. Ctrl-C quits."
+  expect player.press("ysy" + game_keys) == shown and player.wait(2) == shown
+
+  player.session.resize((80, 24))
+  expect player.press("") == before and not player.session.has_quit()
+}
