@@ -28,7 +28,6 @@
 The game's help (src/help.stet) gives the rules of spread and the keys.
 - The weed lands in the winter that closes a year from 2019 to 2022, on a bank or a meadow. Today is
   the last day of 2026.
-- A high flood still carries the seed of the patches that it tears out.
 - In every season, a digit on the map is the age that the patch will have today if it lasts, so that
   it can be read against the surveys. If a flood will tear out the patch at the cursor, the line
   below the map says "won't last" in place of its age.
@@ -38,6 +37,8 @@ The game's help (src/help.stet) gives the rules of spread and the keys.
 - A survey of the river, a wood or a square that's already surveyed is refused.
 - Surveying, reporting and leaving an unfinished search are asked about first, and only `y` agrees.
   Ctrl-C leaves at once.
+- On a terminal that's smaller than 80 by 24, the game only asks for more room. It takes none of its
+  keys, and carries on where it was once the terminal has grown.
 - After the report, the two guesses become the report and the truth. They can be played and
   compared, but not moved.
 - A valley's number is from 0 to 4294967295. Anything else exits with 2.

@@ -2,6 +2,7 @@
 import sockets { FakeSignals }
 import system { FakeEnv, FakeLog, FakeStdin, FakeStdout }
 import unix { FakeTerminal }
+import extra/tui
 
 with Env = FakeEnv { vars: Map(), arguments: ["1"] },
   Log = FakeLog.new(),
@@ -46,5 +47,9 @@ test "a game that starts on a small terminal says how large it has to be" {
   Terminal.columns = 60
   Stdin.after(1s, "\x03")
   _ = main()
-  expect Stdout.out.contains("at least 80 by 24")
+
+  (until_it_left, _) = Stdout.out.cut_bytes("\x1b[?1049l")
+  var screen = tui.Pane.new(60, 24, 0)
+  _ = screen.push(until_it_left)
+  expect screen.frame(0).text().contains("at least 80 by 24")
 }

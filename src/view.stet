@@ -23,14 +23,18 @@ const cursor_keys: List<(tui.Key, Char, Direction)> = [
 pub fn show(edit app: App) {
   ui.with_size((columns, rows) => {
     if columns < screen_columns or rows < screen_rows {
+      // The game waits, so that no key can spend anything unseen.
       ui.text("Make the terminal at least {screen_columns} by {screen_rows} to see the valley.")
+      ui.text("Ctrl-C quits.")
     } else {
       // Dialogs open in the middle of the terminal, so the game sits there too.
-      padding: (Size, Size) = ((columns - screen_columns) / 2, (rows - screen_rows) / 2)
-      ui.column(padding: padding, () => draw_game(app))
+      play(edit app, ((columns - screen_columns) / 2, (rows - screen_rows) / 2))
     }
   })
+}
 
+fn play(edit app: App, padding: (Size, Size)) {
+  ui.column(padding: padding, () => draw_game(app))
   handle_keys(edit app)
   dialogs.show(edit app)
   if app.is_playing and ui.every("play", time_per_season) { app.play_one_season() }
