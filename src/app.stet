@@ -138,6 +138,14 @@ pub fn App.play_one_season(edit self) {
 }
 
 pub fn App.land_at(edit self, place: Place) {
+  // Guesses are free, and until the report, any bank or meadow will take one.
+  claim identical(@inquiry, old @inquiry)
+  claim if @inquiry.report is none and @inquiry.valley.land.terrain(place).is_floodplain {
+    @guess == some(Landing { place, year: old @landing_year })
+  } else {
+    @guess == old @guess
+  }
+
   if @inquiry.landing_refusal(place) is some(refusal) { return @notice.add(refusal.message) }
 
   landing = Landing { place, year: @landing_year }
@@ -174,11 +182,25 @@ pub fn App.toggle_comparing(edit self) {
 }
 
 pub fn App.ask_to_survey(edit self) {
+  // The player is offered any survey that the inquiry would allow, or else given its reason.
+  claim identical(@inquiry, old @inquiry)
+  claim if @inquiry.survey_refusal(old @cursor) is some(refusal) {
+    @notice == old @notice + refusal.message and @dialog == old @dialog
+  } else {
+    @dialog == some(:confirm(:survey(old @cursor)))
+  }
+
   if @inquiry.survey_refusal(@cursor) is some(refusal) { return @notice.add(refusal.message) }
   @dialog = :confirm(:survey(@cursor))
 }
 
 pub fn App.ask_to_report(edit self) {
+  // Nothing but an earlier report keeps the player from reporting the guess on the map.
+  claim identical(@inquiry, old @inquiry)
+  claim if @inquiry.report is none and old @guess is some(guess) {
+    @dialog == some(:confirm(:report(guess)))
+  }
+
   if @inquiry.report is not none { return @notice.add(Refusal.closed.message) }
 
   landing = @guess else return @notice.add("There's no guess to report. Enter lands one.")
@@ -192,6 +214,18 @@ pub fn App.ask_to_leave(edit self, action: Action) {
 }
 
 pub fn App.carry_out(edit self, action: Action) {
+  // What the player agreed to is what's surveyed or reported, and it costs her nothing else.
+  spec before = (old @inquiry)
+  claim if action is :survey(place) and before.survey_refusal(place) is none {
+    @inquiry.surveys.last()?.place == some(place)
+      and @inquiry.surveys_left() == before.surveys_left() - 1
+      and @inquiry.report is none
+  }
+
+  claim if action is :report(landing) and before.landing_refusal(landing.place) is none {
+    @inquiry.report?.landing == some(landing) and @inquiry.surveys == before.surveys
+  }
+
   @dialog = none
   match action {
     :survey(place) => @survey(place)
