@@ -64,3 +64,10 @@ test "whatever is reported, the ending says truly how it went" {
     expect story.contains("A flood washed away") == (wrong == 0 and reported != source)
   }
 }
+
+test "n and Esc back out of each question, and it costs nothing" {
+  var player = Player.new()
+  before = player.press("\rt")
+  expect player.press(each("s", "r", "n", "q", "?q")).contains("y yes   n no")
+  expect player.press(each("n", "\x1b")) == before and not player.session.has_quit()
+}

@@ -336,3 +336,44 @@ test "whatever was on the screen, a small terminal only asks to grow, and the ga
   player.session.resize((80, 24))
   expect player.press("") == before and not player.session.has_quit()
 }
+
+test "each arrow and letter moves the cursor its own way, and the map shows where it is" {
+  moves = [
+    ("h", "\x1b[D", "L9"),
+    ("j", "\x1b[B", "M10"),
+    ("k", "\x1b[A", "M8"),
+    ("l", "\x1b[C", "N9"),
+  ]
+  var player = Player.new()
+  for (letter, arrow, name) in moves {
+    for key in [letter, arrow] {
+      player.jump_to(square("M9"))
+      row = player.frame_after(key).runs()[2 + square(name).row]
+
+      // The row's number is lit too, and comes first.
+      lit = row.find_last_where(run => run.style.reverse and run.text.size == 2)
+        else panic("the cursor isn't on this row")
+      expect row[..lit].sum(run => run.text.char_count()) == 3 + 2 * square(name).column
+    }
+  }
+}
+
+test "the digits reach the player's own surveys, and she can still guess and win after the last" {
+  var player = Player.new()
+  _ = player.press("sylsylsy")
+  for (digit, name) in [("7", "M9"), ("8", "N9"), ("9", "O9")] {
+    expect player.press(digit).contains("{name} meadow · survey:")
+  }
+
+  expect player.press_at("T7", "\rry").contains("You found the source")
+}
+
+test "after the report, the records mark the year of the landing that's on the map" {
+  expect screen_after("]\rry\r").contains("2020@") and screen_after("]\rry\r\t").contains("2021@")
+}
+
+test "new valleys aren't all the same one" {
+  var player = Player.new()
+  titles = List.filled_by(4, _ => "{player.press("ny").lines()[0]}")
+  expect Set.of(titles).size > 1
+}
