@@ -135,6 +135,7 @@ fn season_tile(valley: Valley, when: When, place: Place) -> Tile {
 fn mower_arrow(route: Route, place: Place) -> Char? {
   next = route.get((try route.find(place)) + 1) else return '•'
   Direction.all.first_where(direction => place.moved(direction, 1) == next)?.arrow
+    else panic("the mower moves a square at a time")
 }
 
 // Until the report is in, neither a square's characters nor its colors depend on the source.

@@ -46,7 +46,7 @@ fn propose(valley: Valley, edit rng: random.Rng) -> Inquiry? {
     proposal.valley == valley and proposal.surveys_left() == 3 and proposal.report is none
   }
 
-  source = try rng.choice(deduction.all_landings(valley))
+  source = rng.choice(deduction.all_landings(valley)) else panic("a river has banks")
   today = spread.weed_today(valley, source)
   if not fewest_patches <= today.patch_count() <= most_patches { return none }
 
