@@ -1,5 +1,7 @@
+import extra/tui
 import ./calendar { Season, When, Year }
 import ./fixtures { landing, patches, square, straight_valley }
+import ./playing { Player }
 import ./valley { FloodLevel }
 
 // The page as one line.
@@ -60,4 +62,33 @@ test "the game does what each sentence of the rules says" {
   read_on(edit page, "A patch that's already there keeps its age.")
   expect grown("C5", :dry, 2023, :summer).contains("G5:3 H5:2 I5:3")
   expect page == ""
+}
+
+table keys_named(word: Str) -> Str {
+  "arrows,"     => "\x1b[A\x1b[B\x1b[C\x1b[D"
+  "Enter"       => "\r"
+  "Tab"         => "\t"
+  "Space"       => " "
+  "to"          => "2345678"
+  "and" or "or" => ""
+  else          => word
+}
+
+test "the help lists just the keys that the game takes" {
+  var typed = tui.InputParser.new(100)
+  for line in text(:map_and_keys).lines()[6..] {
+    padded = line.pad_end(47)
+    for column in [padded[..14], padded[33..47]] {
+      for word in column.words() { typed.push(keys_named(word)) }
+    }
+  }
+
+  var listed = List<tui.Event>()
+  while typed.next() is some(event) { listed.push(event) }
+
+  var player = Player.new()
+  _ = player.press("")
+  taken = player.session.active_events()
+  expect listed.filter(key => not taken.has(key)) == []
+  expect taken.filter(key => not listed.has(key)) == []
 }
