@@ -8,10 +8,12 @@
   difference between two landings.
 - **How does a game end?** The spec doesn't say. The player gets one report, since with unlimited
   tries she'd never need a survey. Trying guesses is free.
-- **May the choice of opening surveys hint at the year?** We take it that rule 7 allows that. The
-  first is of a patch that's two or three years younger than the landing, or else three years old,
-  to keep the trail short. A player who knows this can sometimes drop a landing that fits, as in 7
-  of valleys 1 to 40. Hiding it would change the numbered valleys.
+- **May the way that valleys are dealt hint at the source?** We take it that rule 7 allows that. The
+  first survey is of a patch that's two or three years younger than the landing, or else three years
+  old, to keep the trail short. And the true valley always has 150 to 255 patches, though the title
+  bar counts histories of any size. A player who knows both can drop a history that fits in 2,035 of
+  valleys 1 to 5,000, and needs no survey at all in 368, such as valley 12. The dealer could pass
+  over such puzzles, but that would change about two in five of the numbered valleys.
 
 ## Rules that must always hold
 1. A survey never lies. It gives the true age of the patch in whole years, or says the square is bare.
@@ -31,6 +33,9 @@ The game's help (src/help.stet) gives the rules of spread and the keys.
 - In every season, a digit on the map is the age that the patch will have today if it lasts, so that
   it can be read against the surveys. If a flood will tear out the patch at the cursor, the line
   below the map says "won't last" in place of its age.
+- The map has no `*` in winter, when seed only comes from the neighbors, and no `+` today. A survey
+  covers any other mark on its square.
+- If a report loses but has the right square, the ending says that it's the year that's wrong.
 - A survey stays `?` until the guess has a patch there that lasts to today, or the year in which the
   surveyed patch took root is over. A square that's bare in both is settled today.
 - The title bar counts the histories that still fit. Landings that leave the same valley count once.

@@ -49,6 +49,8 @@ Proved, for calls that finish:
 - You get three new surveys and no more. One is refused only if it's a repeat, it's in the river or
   a wood, you have none left or you've reported. A refusal costs nothing, and its reason is true.
 - You get one report. It wins exactly when it leaves every square as the true history does.
+- Until then you can land a guess on any bank or meadow for free, and report the one on the map,
+  even with no surveys left. What you agree to survey or report is what's surveyed or reported.
 - The truth and your guesses run alike. Each is bare until its landing, and then takes every season
   in turn.
 - A patch keeps its age until a high flood tears it from a bank. A new one appears exactly where
@@ -64,7 +66,8 @@ Proved, for calls that finish:
 - Until you report, the source affects the moves, refusals, captions, questions and map squares only
   through the surveys. These proofs list the functions that they cover, so a new one has to be
   added. They leave out the side panel, the layout and the key bindings, and the dealer's choice of
-  opening surveys (see NOTES.md).
+  puzzle (see NOTES.md). The limits in package.stet keep the panel, the layout and the captions from
+  calling for a survey or a report themselves.
 
 Checked each time a valley is dealt: the opening surveys leave three or four histories. If they
 don't, the dealer tries again.
@@ -73,12 +76,14 @@ Only tested:
 - That dealing finishes, and that the mower never cuts a square twice.
 - That the screen shows these answers faithfully: the records, the map, and the words for verdicts,
   hints and refusals. Only a wind's letters and arrow are proved to match its direction.
-- What each key does, and that only `y` agrees.
+- That no mark is the color of its background, in 16 colors or more.
+- What each key does, that only `y` agrees, and that the game waits on a terminal that's too small.
 - That the whole screen is the same whichever fitting history is true, in four valleys, before and
   after new surveys.
 
-The rules of spread are also tested against worked examples and a separate plain model. Nothing
-checks that the help's wording matches them.
+The rules of spread are also tested against worked examples and a separate plain model. The help's
+rules are quoted beside examples of them, and its list of keys is compared with those that the game
+takes. Nothing checks the rest of its wording.
 
 ## The code
 | In src/ | What it has |
