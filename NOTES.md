@@ -1,19 +1,7 @@
 # Notes
 
 ## Open questions about the spec
-- **Does "reproduces the entire present-day valley" include ages?** We take it that it does. A guess
-  wins when every square has the same patch, of the same age, or is equally bare.
-- **How can any guess but the true one win?** It couldn't if patches never died, since the landing
-  would always be the oldest. So a high flood tears out the patches on the banks, and can erase the
-  difference between two landings.
-- **How does a game end?** The spec doesn't say. The player gets one report, since with unlimited
-  tries she'd never need a survey. Trying guesses is free.
-- **May the way that valleys are dealt hint at the source?** We take it that rule 7 allows that. The
-  first survey is of a patch that's two or three years younger than the landing, or else three years
-  old, to keep the trail short. And the true valley always has 150 to 255 patches, though the title
-  bar counts histories of any size. A player who knows both can drop a history that fits in 2,035 of
-  valleys 1 to 5,000, and needs no survey at all in 368, such as valley 12. The dealer could pass
-  over such puzzles, but that would change about two in five of the numbered valleys.
+None. The owner has settled the four that were here, and they're now the first four other rules.
 
 ## Rules that must always hold
 1. A survey never lies. It gives the true age of the patch in whole years, or says the square is bare.
@@ -25,9 +13,23 @@
 6. Every valley can be won without luck: the surveys that I have are enough to tell apart the
    histories that fit.
 7. The screen gives nothing away about the truth, beyond the surveys, until I've reported.
+8. The notebook has every landing that I've tried and no other, judged by the surveys as they now
+   stand.
+9. When it says that I've found all that fit, one of those rows would win.
+10. The notebook and its maps cost nothing, and tell me only what my own guesses, the surveys and
+    the title bar could.
 
 ## Other rules
 The game's help (src/help.stet) gives the rules of spread and the keys.
+- Ages count. A report wins when every square has the same patch, of the same age, or is equally bare.
+- Another landing than the true one can win, since a high flood can erase the difference between two.
+- There's one report. Trying guesses is free.
+- The way that valleys are dealt may hint at the source, which is a known limit of rule 7. The first
+  survey is of a patch that's two or three years younger than the landing, or else three years old,
+  to keep the trail short. And the true valley always has 150 to 255 patches, though the title bar
+  counts histories of any size. A player who knows both can drop a history that fits in 2,035 of
+  valleys 1 to 5,000, and needs no survey at all in 368, such as valley 12. Passing over such
+  puzzles would change about two in five of the numbered valleys, which have to stay the same.
 - The weed lands in the winter that closes a year from 2019 to 2022, on a bank or a meadow. Today is
   the last day of 2026.
 - In every season, a digit on the map is the age that the patch will have today if it lasts, so that
@@ -47,3 +49,27 @@ The game's help (src/help.stet) gives the rules of spread and the keys.
 - After the report, the two guesses become the report and the truth. They can be played and
   compared, but not moved.
 - A valley's number is from 0 to 4294967295. Anything else exits with 2.
+
+### The notebook
+- Each landing that's made in either guess, by Enter, `[` or `]`, is noted once, without limit. A
+  refused one isn't, and a new valley starts empty.
+- Landings that leave the same valley today share a row, which is named for the first tried. It
+  names the others while there's room, and counts the rest.
+- A row has today's ✓ or ✗ for each survey, in any season, and how many agree. Rows that agree with
+  more come first, and ties go to the first tried.
+- The heading gives the rows that fit every survey, the title bar's count and the landings tried. An
+  empty notebook says how to add to it, and Enter does nothing there.
+- It opens on the top row. Up, down, `k` and `j` move a row, Page Up and Page Down a screenful, and
+  the ends don't wrap. No other game key acts, and a history that's playing waits until it closes.
+- Enter closes it, and makes the row's landing the current guess, with its year, the cursor on it
+  and the map at today. The other guess stays. Esc or `b` closes it and changes nothing.
+- `m` shows, on each tried square, the most surveys that one of its tried years agrees with. The
+  lines below give each tried year at the cursor, with its count.
+- `d` takes the rows that fit every survey, and is refused with fewer than two. Each square where
+  they disagree shows how many answers they give, with `!` if no two give the same. The lines below
+  give each one's answer at the cursor, and how many fitting histories remain unfound.
+- Both maps show today, over the ground alone. Only one of `c`, `m` and `d` shows at a time. It ends
+  at its own key, or when the player lands, steps or plays. Going to a season by `t` or a digit
+  ends it too, as does asking to report. A survey only ends `d`, if fewer than two rows still fit.
+- After the report, the notebook and both maps can be read, but nothing is added, not even the
+  truth. Enter on a row closes the notebook, and is refused as a landing is.
