@@ -6,6 +6,7 @@ import ./deduction
 import ./grid { Direction, Place }
 import ./help
 import ./inquiry { Inquiry, Refusal }
+import ./notebook { Notebook }
 import ./puzzle { ValleyNumber }
 import ./spread { Landing, LandingYear, Weed }
 import ./survey { Survey, Verdict }
@@ -29,6 +30,7 @@ pub type App {
   pub readonly inquiry: Inquiry,
   // How many different valleys still fit the surveys.
   pub readonly open_histories: Size,
+  pub readonly notebook: Notebook,
   pub readonly cursor: Place = Place { column: grid.width / 2, row: grid.height / 2 },
   // The season that the map shows.
   pub readonly when: When = calendar.today,
@@ -52,7 +54,12 @@ pub type App {
 pub fn App.new(number: ValleyNumber) -> App { App.with_inquiry(number, puzzle.deal(number)) }
 
 pub fn App.with_inquiry(number: ValleyNumber, inquiry: Inquiry) -> App {
-  App { number, inquiry, open_histories: count_histories(inquiry) }
+  App {
+    number,
+    inquiry,
+    open_histories: count_histories(inquiry),
+    notebook: Notebook.new(inquiry.valley),
+  }
 }
 
 fn count_histories(inquiry: Inquiry) -> Size {
@@ -150,6 +157,7 @@ pub fn App.land_at(edit self, place: Place) {
 
   landing = Landing { place, year: @landing_year }
   @guess = landing
+  @notebook.note(landing)
   @go_to(landing.when())
 }
 

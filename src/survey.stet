@@ -63,6 +63,10 @@ pub fn fits(today: Weed, surveys: [Survey]) -> Bool {
   surveys.all(survey => survey.judge(today) == :agrees)
 }
 
+pub fn count_agreeing(today: Weed, surveys: [Survey]) -> Size {
+  surveys.count(survey => survey.judge(today) == :agrees)
+}
+
 test "a verdict says which way the guess is wrong" {
   place = grid.places[0]
   var weed = spread.no_weed

@@ -1,0 +1,42 @@
+// The landings that the player has tried, and what the surveys say of them. Nothing here sees the
+// truth.
+import ./spread { Landing, Weed }
+import ./survey { Survey }
+import ./valley { Valley }
+
+// One history: the valley that it leaves today, and the landings that leave it, in the order tried.
+// The valley is kept since running hundreds of landings again would make each key wait.
+pub data Row { today: Frozen<Weed>, landings: List<Landing> } where not landings.is_empty()
+
+// The landing that the row is named for.
+pub fn Row.first(self) -> Landing { @landings[0] }
+
+// No verdict is stored, so none can be out of date.
+pub type Notebook {
+  pub readonly valley: Valley,
+  // In the order in which they were first tried.
+  rows: List<Row> = [],
+}
+
+pub fn Notebook.new(valley: Valley) -> Notebook { Notebook { valley } }
+
+pub fn Notebook.note(edit self, landing: Landing) {
+  today = spread.weed_today(@valley, landing)
+  if @rows.find_where(row => row.today.value == today) is some(at) {
+    @rows[at].landings.push_unique(landing)
+  } else {
+    @rows.push(Row { today: Frozen.of(today), landings: [landing] })
+  }
+}
+
+pub fn Notebook.landing_count(self) -> Size { @rows.sum(row => row.landings.size) }
+
+// Rows that agree with more surveys come first, and ties go to the first tried.
+pub fn Notebook.ranked(self, surveys: [Survey]) -> List<Row> {
+  @rows.sorted_by(row => -survey.count_agreeing(row.today.value, surveys))
+}
+
+// The rows that agree with every survey, in the order tried.
+pub fn Notebook.fitting(self, surveys: [Survey]) -> List<Row> {
+  @rows.filter(row => survey.fits(row.today.value, surveys))
+}
