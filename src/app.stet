@@ -8,6 +8,7 @@ import ./help
 import ./inquiry { Inquiry, Refusal }
 import ./notebook { Notebook }
 import ./puzzle { ValleyNumber }
+import ./scroll { Scroll }
 import ./spread { Landing, LandingYear, Weed }
 import ./survey { Survey, Verdict }
 
@@ -17,7 +18,7 @@ pub fn random_valley() -> ValleyNumber { u32(1 + Random.below(99_999)) }
 // What can't be taken back, and so is asked about first.
 pub type Action = survey(Place) | report(Landing) | new_valley | quit
 
-pub type Dialog = confirm(Action) | outcome | help(help.Page)
+pub type Dialog = confirm(Action) | outcome | help(help.Page) | notebook(Scroll)
 
 pub type Slot = a | b
 

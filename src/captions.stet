@@ -57,7 +57,7 @@ fn tally(app: App) -> Text {
 pub fn other_guess_hint(app: App) -> Text {
   title = app.title(app.slot.other())
   landing = app.other_guess else return title
-  "{title} ({landing.place.name()} {landing.year})"
+  "{title} ({landing.short_name()})"
 }
 
 pub fn comparison_line(app: App) -> Text {

@@ -4,6 +4,7 @@ import extra/tui { Style }
 import ./app { Action, App, Dialog }
 import ./help
 import ./inquiry { Inquiry }
+import ./notebook_view
 import ./spread { Landing, weed_today }
 import ./survey
 
@@ -13,6 +14,7 @@ pub fn show(edit app: App) {
     :confirm(action) => confirm(edit app, action)
     :outcome => outcome(edit app)
     :help(page) => help_page(edit app, page)
+    :notebook(place) => notebook_view.show(edit app, place)
   }
 }
 

@@ -65,7 +65,7 @@ pub fn text(page: Page) -> Text {
       c             compare the two    1 to 9        go to a survey
       s             survey here        n             new valley
       r             report             q             quit
-      ?             this help
+      b             notebook           ?             this help
       """
   }
 }

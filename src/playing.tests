@@ -66,3 +66,9 @@ pub fn tile(screen: Str, name: Str) -> Text { tiles(screen)[square(name).index()
 pub fn dialog_text(screen: Str) -> Text {
   screen.lines().filter_map(line => line.split_text("│").get(1)?.trim()).join(" ")
 }
+
+// The lines inside the notebook's border.
+pub fn notebook_lines(screen: Str) -> List<Text> {
+  screen.lines()[1..23]
+    .map(line => "{line.char_list()[2..78].map(cell => "{cell}").join("").trim_end()}")
+}

@@ -17,6 +17,7 @@ pub const landing_years: List<LandingYear> = [2019, 2020, 2021, 2022]
 pub data Landing { place: Place, year: LandingYear }
 
 pub fn Landing.name(self) -> Text { "{@place.name()} in {@year}" }
+pub fn Landing.short_name(self) -> Text { "{@place.name()} {@year}" }
 pub fn Landing.when(self) -> When { When { year: @year, season: :winter } }
 
 // For each square, the year in which its patch took root, or none if it's bare.

@@ -7,6 +7,7 @@ import ./captions
 import ./dialogs
 import ./grid { Direction }
 import ./map_view
+import ./scroll { Scroll }
 import ./side_panel
 
 const screen_columns = 80
@@ -37,7 +38,8 @@ fn play(edit app: App, padding: (Size, Size)) {
   ui.column(padding: padding, () => draw_game(app))
   handle_keys(edit app)
   dialogs.show(edit app)
-  if app.is_playing and ui.every("play", time_per_season) { app.play_one_season() }
+  is_running = app.is_playing and app.dialog is not some(:notebook(_))
+  if is_running and ui.every("play", time_per_season) { app.play_one_season() }
   if app.has_quit { ui.quit() }
 }
 
@@ -103,6 +105,7 @@ fn handle_keys(edit app: App) {
   if ui.is_pressed(:char('t')) { app.go_to(calendar.today) }
   if ui.is_pressed(:tab) { app.switch_guess() }
   if ui.is_pressed(:char('c')) { app.toggle_comparing() }
+  if ui.is_pressed(:char('b')) { app.dialog = :notebook(Scroll {}) }
   if ui.is_pressed(:char('s')) { app.ask_to_survey() }
   if ui.is_pressed(:char('r')) { app.ask_to_report() }
   if ui.is_pressed(:char('?')) { app.dialog = :help(:briefing) }

@@ -81,6 +81,13 @@ test "playing runs to today, can be paused, and starts again from the landing" {
   expect player.press("p").contains("Winter 2020")
 }
 
+test "a history that's playing waits while the notebook is open" {
+  var player = Player.new()
+  before = player.press("\rpb")
+  expect player.wait(5) == before and player.press("b").contains("Winter 2020")
+  expect player.wait(2).contains("Summer 2021")
+}
+
 test "each survey is marked once the guess has settled it" {
   var player = Player.new()
   found = player.app.inquiry.surveys[0]
@@ -184,7 +191,7 @@ test "a new valley starts from scratch" {
   expect fresh.contains("3 surveys left") and fresh.contains("Guess A: none yet")
 }
 
-const game_keys = "hjkl\r[].,pt\tcsrnq179?\x1b"
+const game_keys = "hjkl\r[].,pt\tcbsrnq179?\x1b"
 
 fn key_for(choice: u8) -> Text { "{Char(game_keys.bytes[choice % game_keys.size])}" }
 

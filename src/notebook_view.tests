@@ -1,0 +1,121 @@
+// These read the notebook off the screen, as the player does.
+import ./deduction
+import ./notebook { Notebook }
+import ./playing { Player, notebook_lines }
+import ./puzzle
+import ./spread
+
+const down = "\x1b[B"
+const up = "\x1b[A"
+const page_up = "\x1b[5~"
+const page_down = "\x1b[6~"
+
+fn rows_on(screen: Str) -> List<Text> { notebook_lines(screen).filter(line => line.contains("(")) }
+
+fn player_with_three_rows() -> Player {
+  var player = Player.new(valley: 777)
+  _ = player.press_at("K9", "\r]\r")
+  _ = player.press_at("K11", "\r\t")
+  _ = player.press_at("N8", "\r")
+  player
+}
+
+test "the notebook gives today's verdicts, best first, in any season" {
+  var player = player_with_three_rows()
+  screen = player.press(each("", ",,,", "t") + "b")
+  expect notebook_lines(screen)[..5] == [
+    "Found 1 of 3 that fit · 3 landings tried",
+    "  Survey    123456",
+    "> N8 2021   ✓✓✓✓✓✓ (6)",
+    "  K9 2021   ✓✗✓✓✗✗ (3)",
+    "  K9 2020   ✓✗✗✓✗✗ (2)",
+  ]
+
+  expect rows_on(screen).size == 3
+}
+
+test "an empty notebook says how to add to it" {
+  var player = Player.new(valley: 777)
+  empty = player.press("b")
+  expect notebook_lines(empty)[0] == "Found 0 of 3 that fit · 0 landings tried"
+  expect empty.contains("Land a guess on the map with Enter")
+  expect player.press("\rjk" + down + page_down) == empty
+  expect player.press("b\rb").contains("· 1 landing tried")
+}
+
+test "a row names the other landings that leave its valley" {
+  var player = Player.new(valley: 2)
+  _ = player.press_at("D7", "]\r")
+  screen = player.press_at("D4", "\rb")
+  expect screen.contains("Found 1 of 3 that fit · 2 landings tried")
+  expect rows_on(screen) == ["> D7 2021   ✓✓✓✓✓✓ (6)  also D4 2021"]
+
+  _ = player.press("b")
+  expect rows_on(player.press_at("B3", "\rb"))[1..] == ["  B3 2021   ✓✓✓✓✓✓ (6)"]
+}
+
+test "a row names others while there's room, and counts the rest" {
+  dealt = puzzle.deal(2)
+  dying = deduction.all_landings(dealt.valley)
+    .filter(tried => { spread.weed_today(dealt.valley, tried) == spread.no_weed })
+
+  expect dying.size == 18
+  var book = Notebook.new(dealt.valley)
+  for at, tried in dying {
+    book.note(tried)
+    [row] = book.ranked(dealt.surveys) else panic("they all leave the same valley")
+    line = row_line(row, dealt.surveys, true)
+    named = dying.filter(one => line.contains(" {one.short_name()}"))
+    expect named == dying[..named.size] and line.char_count() <= 76
+    expect line.contains("more") == (named.size <= at)
+    if named.size <= at {
+      expect line.ends_with(" and {at + 1 - named.size} more")
+      expect "{line}, {dying[named.size].short_name()}".char_count() > 76
+    }
+  }
+}
+
+test "the keys move a row or a screenful, keep the selection in view, and stop at the ends" {
+  var player = Player.new(valley: 777)
+  in_2020 = deduction.all_landings(player.app.inquiry.valley).filter(tried => tried.year == 2020)
+  for tried in in_2020[..50] { player.guess(tried) }
+
+  names =
+    player.app.notebook.ranked(player.app.inquiry.surveys).map(row => row.first().short_name())
+  expect names.size == 50
+
+  // After these keys, this row is selected, and that one is at the top.
+  moves: List<(Text, Size, Size)> = [
+    ("b", 0, 0),
+    (up + "k" + page_up, 0, 0),
+    (down, 1, 0),
+    ("j", 2, 0),
+    (page_down, 21, 19),
+    (page_down, 40, 31),
+    (page_down, 49, 31),
+    (down + "j" + page_down, 49, 31),
+    ("k", 48, 31),
+    (up, 47, 31),
+    (page_up, 28, 12),
+    ("k".repeat(20), 8, 8),
+    ("j".repeat(20), 28, 10),
+    ("bb", 0, 0),
+  ]
+
+  for (keys, selected, top) in moves {
+    screen = player.press(keys)
+    expect rows_on(screen).size == 19 and screen.contains("row {selected + 1} of 50")
+    for at, line in rows_on(screen) {
+      expect line.starts_with("{if top + at == selected { ">" } else { " " }} {names[top + at]} ")
+    }
+  }
+}
+
+test "no other game key acts in the notebook, and closing it changes nothing" {
+  var player = player_with_three_rows()
+  before = player.press(each(".", "c"))
+  opened = player.press("b")
+  others = List.filled_by(95, at => "{Char(u8(32 + at))}").filter(key => not "bjk".contains(key))
+  expect player.press(others.join("") + "\t\x1b[C\x1b[D") == opened
+  expect player.press("j" + each("b", "\x1b")) == before and not player.session.has_quit()
+}
