@@ -173,6 +173,16 @@ pub fn App.shift_year(edit self, years: i8) {
   if @guess is some(landing) { @land_at(landing.place) }
 }
 
+// Closes the notebook, and makes one of its rows the guess again.
+pub fn App.recall(edit self, rank: Size) {
+  landing = @notebook.ranked(@inquiry.surveys)[rank].first()
+  @dialog = none
+  if @inquiry.report is not none { return @notice.add(Refusal.closed.message) }
+
+  (@guess, @landing_year, @cursor) = (landing, landing.year, landing.place)
+  @go_to(calendar.today)
+}
+
 // The season stays as it is, so that the player can flick between the two.
 pub fn App.switch_guess(edit self) {
   swap(edit @guess, edit @other_guess)

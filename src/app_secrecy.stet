@@ -18,6 +18,7 @@ pub type Move =
   | play_one_season
   | land_at(Place)
   | shift_year(i8)
+  | recall(Size)
   | switch_guess
   | toggle_comparing
   | ask_to_survey
@@ -35,6 +36,7 @@ fn App.make(edit self, move: Move) {
     :play_one_season => @play_one_season()
     :land_at(place) => @land_at(place)
     :shift_year(years) => @shift_year(years)
+    :recall(rank) => @recall(rank)
     :switch_guess => @switch_guess()
     :toggle_comparing => @toggle_comparing()
     :ask_to_survey => @ask_to_survey()

@@ -42,11 +42,12 @@ fn list_rows(edit app: App, rows: [Row], place: Scroll) {
 
   ui.spacer()
   ui.row(style: Style { bold: true }, () => {
-    ui.label("↑ ↓ select   PgUp PgDn page   Esc close", width: :fill)
+    ui.label("↑ ↓ select   PgUp PgDn page   Enter use as guess   Esc close", width: :fill)
     ui.label("row {place.selected + 1} of {rows.size}")
   })
 
   if scrolled(place, rows.size) is some(next) { app.dialog = :notebook(next) }
+  if ui.is_pressed(:enter) { app.recall(place.selected) }
 }
 
 // Returns none if the key isn't one that scrolls.

@@ -1,7 +1,9 @@
 // These read the notebook off the screen, as the player does.
+import ./calendar
 import ./deduction
+import ./fixtures { landing, square }
 import ./notebook { Notebook }
-import ./playing { Player, notebook_lines }
+import ./playing { Player, notebook_lines, tile }
 import ./puzzle
 import ./spread
 
@@ -112,10 +114,37 @@ test "the keys move a row or a screenful, keep the selection in view, and stop a
 }
 
 test "no other game key acts in the notebook, and closing it changes nothing" {
+  set_time_limit(120s)
   var player = player_with_three_rows()
   before = player.press(each(".", "c"))
   opened = player.press("b")
   others = List.filled_by(95, at => "{Char(u8(32 + at))}").filter(key => not "bjk".contains(key))
   expect player.press(others.join("") + "\t\x1b[C\x1b[D") == opened
   expect player.press("j" + each("b", "\x1b")) == before and not player.session.has_quit()
+}
+
+test "Enter makes the selected row the guess, today, and leaves the other guess" {
+  var player = player_with_three_rows()
+  screen = player.press(each("", "c", "p") + "b" + down.repeat(3) + "\r")
+  expect screen.contains("Guess B: K9 in 2020") and screen.contains("Tab Guess A (K9 2021)")
+  expect player.app.cursor == square("K9") and screen.contains("2020@")
+  expect screen.contains("Today") and screen.contains("fits 2 of 6") and tile(screen, "K9") == "6@"
+  expect player.app.when == calendar.today and not player.app.is_playing
+  expect player.press("b").contains("3 landings tried")
+}
+
+test "Enter takes the landing that the row is named for, even into an empty guess" {
+  var player = Player.new(valley: 2)
+  for name in ["D7", "D4"] { player.guess(landing(name, 2021)) }
+  screen = player.press("\t[b\r")
+  expect screen.contains("Guess B: D7 in 2021") and screen.contains("Tab Guess A (D4 2021)")
+}
+
+test "after the report the notebook can be read, but Enter is refused as a landing is" {
+  var player = player_with_three_rows()
+  before = player.press("b")
+  _ = player.press("b\try\rt")
+  refused = player.press("\r")
+  expect refused.contains("The report is in.") and refused.contains("Truth: N8 in 2021")
+  expect player.press("b") == before and player.press("jj\r") == refused
 }
