@@ -26,6 +26,12 @@ pub fn Slot.other(self) -> Slot {
   if self == :a { :b } else { :a }
 }
 
+// What's drawn over the ground: the guess in its season, or else one of the maps of today.
+pub type Layer =
+  | guess
+  | comparison  // where the two guesses differ
+  | tried       // how well the landings in the notebook fit
+
 pub type App {
   pub readonly number: ValleyNumber,
   pub readonly inquiry: Inquiry,
@@ -40,8 +46,7 @@ pub type App {
   pub readonly guess: Landing? = none,
   pub readonly other_guess: Landing? = none,
   pub readonly slot: Slot = :a,
-  // Whether the map shows where the two differ today.
-  pub readonly is_comparing: Bool = false,
+  pub readonly layer: Layer = :guess,
   // The year of the guess, or of the next one if there's none yet.
   pub readonly landing_year: LandingYear = 2020,
   // A message for the player, which lasts until her next key.
@@ -106,7 +111,7 @@ pub fn App.verdict(self, found: Survey) -> Verdict? {
 pub fn App.go_to(edit self, when: When) {
   @when = when
   @is_playing = false
-  @is_comparing = false
+  @layer = :guess
 }
 
 // Goes to a survey's square, in the spring of the year that its patch took root.
@@ -195,9 +200,15 @@ pub fn App.toggle_comparing(edit self) {
     return @notice.add("Comparing takes two guesses. Tab switches between A and B.")
   }
 
-  was_comparing = @is_comparing
+  @toggle_layer(:comparison)
+}
+
+pub fn App.toggle_tried(edit self) { @toggle_layer(:tried) }
+
+fn App.toggle_layer(edit self, layer: Layer) {
+  was_showing = @layer == layer
   @go_to(calendar.today)
-  @is_comparing = not was_comparing
+  if not was_showing { @layer = layer }
 }
 
 pub fn App.ask_to_survey(edit self) {

@@ -21,6 +21,7 @@ pub type Move =
   | recall(Size)
   | switch_guess
   | toggle_comparing
+  | toggle_tried
   | ask_to_survey
   | ask_to_report
   | ask_to_leave(Action)
@@ -39,6 +40,7 @@ fn App.make(edit self, move: Move) {
     :recall(rank) => @recall(rank)
     :switch_guess => @switch_guess()
     :toggle_comparing => @toggle_comparing()
+    :toggle_tried => @toggle_tried()
     :ask_to_survey => @ask_to_survey()
     :ask_to_report => @ask_to_report()
     :ask_to_leave(action) => @ask_to_leave(action)

@@ -14,7 +14,24 @@ pub fn progress_line(app: App) -> Text {
   "{histories} · {app.inquiry.surveys_left().with_noun("survey", "surveys")} left"
 }
 
-pub fn cursor_line(app: App) -> Text {
+// The three lines that are right below the map.
+pub fn map_lines(app: App) -> List<Text> {
+  match app.layer {
+    :guess | :comparison => [cursor_line(app), origins_line(app), guess_line(app)]
+    :tried => [cursor_line(app), tried_line(app), guess_line(app)]
+  }
+}
+
+// Says what the map shows.
+pub fn layer_line(app: App) -> Text {
+  match app.layer {
+    :guess => season_line(app)
+    :comparison => comparison_line(app)
+    :tried => "Each square you've tried shows the most surveys that one of its years fits."
+  }
+}
+
+fn cursor_line(app: App) -> Text {
   var line = "{app.cursor.name()} {app.inquiry.valley.land.terrain(app.cursor).name}"
   if app.inquiry.survey_at(app.cursor) is some(found) {
     line.add(" · survey: {survey.age_words(found.age)}")
@@ -29,7 +46,7 @@ pub fn cursor_line(app: App) -> Text {
   line
 }
 
-pub fn origins_line(app: App) -> Text {
+fn origins_line(app: App) -> Text {
   origins = app.seed_origins()
   if origins.is_empty() {
     return "No seed can take root here this {app.when.season.name}."
@@ -38,7 +55,14 @@ pub fn origins_line(app: App) -> Text {
   "Seed can come here from {origins.map(place => place.name()).join(", ")}."
 }
 
-pub fn guess_line(app: App) -> Text {
+fn tried_line(app: App) -> Text {
+  scores = app.notebook.scores_at(app.cursor, app.inquiry.surveys)
+  if scores.is_empty() { return "You haven't tried a landing here." }
+
+  scores.map(score => "{score.year} fits {score.agreeing}").join(", ")
+}
+
+fn guess_line(app: App) -> Text {
   title = app.title(app.slot)
   landing = app.guess else return "{title}: none yet. Enter lands one in {app.landing_year}."
   patches = app.weed_at(app.when).patch_count().with_noun("patch", "patches")
@@ -60,7 +84,7 @@ pub fn other_guess_hint(app: App) -> Text {
   "{title} ({landing.short_name()})"
 }
 
-pub fn comparison_line(app: App) -> Text {
+fn comparison_line(app: App) -> Text {
   differences = app.weed_at(calendar.today).count_differences(app.other_weed_today())
   if differences == 0 { return "The two leave the same valley today." }
 
@@ -69,7 +93,7 @@ pub fn comparison_line(app: App) -> Text {
 }
 
 // Says what happened in the season that the map shows.
-pub fn season_line(app: App) -> Text {
+fn season_line(app: App) -> Text {
   year = app.when.year
   record = app.inquiry.valley.record(year)
   match app.when.season {
@@ -103,4 +127,7 @@ pub proof fn captions_keep_the_secret(one: App, other: App) {
   claim other_guess_hint(one) == other_guess_hint(other)
   claim comparison_line(one) == comparison_line(other)
   claim season_line(one) == season_line(other)
+  claim tried_line(one) == tried_line(other)
+  claim map_lines(one) == map_lines(other)
+  claim layer_line(one) == layer_line(other)
 }

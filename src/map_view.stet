@@ -73,11 +73,17 @@ fn axis_style(has_cursor: Bool) -> Style {
 fn tile_at(app: App, scene: Scene, place: Place) -> Tile {
   if app.inquiry.survey_at(place) is some(found) { return survey_tile(found, app.verdict(found)) }
 
-  var tile = season_tile(app.inquiry.valley, app.when, place)
-  if app.is_comparing {
-    return comparison_tile(place, scene.now.age(place), scene.other_today.age(place)) else tile
+  ground = season_tile(app.inquiry.valley, app.when, place)
+  match app.layer {
+    :guess => guess_tile(app, scene, place, ground)
+    :comparison =>
+      comparison_tile(place, scene.now.age(place), scene.other_today.age(place)) else ground
+    :tried => tried_tile(app, place) else ground
   }
+}
 
+fn guess_tile(app: App, scene: Scene, place: Place, take ground: Tile) -> Tile {
+  var tile = ground
   if scene.now.age(place) is some(age) {
     tile.left = age_digit(age)
     tile.style = colored(if age < 2 { 182 } else { 231 }, patch_colors[age])
@@ -100,6 +106,15 @@ fn comparison_tile(place: Place, age: Age?, other_age: Age?) -> Tile? {
   Tile { left: age_digit(age), right: age_digit(other_age), style: colored(16, shade) }
 }
 
+// Returns none if no landing was tried here.
+fn tried_tile(app: App, place: Place) -> Tile? {
+  best = try app.notebook.scores_at(place, app.inquiry.surveys).map(score => score.agreeing).max()
+  Tile {
+    left: numeral(best),
+    style: colored(16, if best == app.inquiry.surveys.size { 123 } else { 74 }),
+  }
+}
+
 fn survey_tile(found: Survey, verdict: Verdict?) -> Tile {
   (right, style) = match verdict {
     none => ('?', colored(16, 231))
@@ -110,7 +125,13 @@ fn survey_tile(found: Survey, verdict: Verdict?) -> Tile {
   Tile { left: age_digit(found.age), right, style: Style { ..style, bold: true } }
 }
 
-fn age_digit(age: Age?) -> Char { Char(u8(Int('0') + (age else return '-'))) }
+fn age_digit(age: Age?) -> Char { numeral(age else return '-') }
+
+fn numeral(number: Size) -> Char {
+  require number <= 9
+
+  Char(u8(Int('0') + number))
+}
 
 // The ground, with the season's flood, mower or wind drawn over it.
 fn season_tile(valley: Valley, when: When, place: Place) -> Tile {

@@ -1,6 +1,7 @@
 // The landings that the player has tried, and what the surveys say of them. Nothing here sees the
 // truth.
-import ./spread { Landing, Weed }
+import ./grid { Place }
+import ./spread { Landing, LandingYear, Weed }
 import ./survey { Survey }
 import ./valley { Valley }
 
@@ -39,4 +40,15 @@ pub fn Notebook.ranked(self, surveys: [Survey]) -> List<Row> {
 // The rows that agree with every survey, in the order tried.
 pub fn Notebook.fitting(self, surveys: [Survey]) -> List<Row> {
   @rows.filter(row => survey.fits(row.today.value, surveys))
+}
+
+// A year that was tried on some square, and how many surveys that landing agrees with.
+pub data Score { year: LandingYear, agreeing: Size }
+
+// The earliest year comes first.
+pub fn Notebook.scores_at(self, place: Place, surveys: [Survey]) -> List<Score> {
+  spread.landing_years.filter_map(year => {
+    row = try @rows.first_where(row => row.landings.has(Landing { place, year }))
+    Score { year, agreeing: survey.count_agreeing(row.today.value, surveys) }
+  })
 }

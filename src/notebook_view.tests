@@ -3,7 +3,7 @@ import ./calendar
 import ./deduction
 import ./fixtures { landing, square }
 import ./notebook { Notebook }
-import ./playing { Player, notebook_lines, tile }
+import ./playing { Player, notebook_lines, player_with_three_rows, tile }
 import ./puzzle
 import ./spread
 
@@ -13,14 +13,6 @@ const page_up = "\x1b[5~"
 const page_down = "\x1b[6~"
 
 fn rows_on(screen: Str) -> List<Text> { notebook_lines(screen).filter(line => line.contains("(")) }
-
-fn player_with_three_rows() -> Player {
-  var player = Player.new(valley: 777)
-  _ = player.press_at("K9", "\r]\r")
-  _ = player.press_at("K11", "\r\t")
-  _ = player.press_at("N8", "\r")
-  player
-}
 
 test "the notebook gives today's verdicts, best first, in any season" {
   var player = player_with_three_rows()

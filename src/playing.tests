@@ -52,6 +52,15 @@ pub fn Player.guess(edit self, landing: Landing) {
   @app.land_at(landing.place)
 }
 
+// In valley 777, guess A has tried K9 in 2020 and 2021, and the river. Guess B has N8 in 2021.
+pub fn player_with_three_rows() -> Player {
+  var player = Player.new(valley: 777)
+  _ = player.press_at("K9", "\r]\r")
+  _ = player.press_at("K11", "\r\t")
+  _ = player.press_at("N8", "\r")
+  player
+}
+
 // The two characters that the map shows for each square, in reading order.
 pub fn tiles(screen: Str) -> List<Text> {
   screen.lines()[2..18].flat_map(line => {

@@ -68,9 +68,7 @@ fn title_bar(app: App) {
 
 fn map_with_captions(app: App) {
   ui.canvas(height: :fixed(map_view.rows), (edit frame) => map_view.draw(edit frame, app))
-  ui.label(captions.cursor_line(app))
-  ui.label(captions.origins_line(app))
-  ui.label(captions.guess_line(app))
+  for line in captions.map_lines(app) { ui.label(line) }
 }
 
 fn status_line(app: App) {
@@ -78,8 +76,7 @@ fn status_line(app: App) {
     return ui.label(app.notice, style: Style { color: :yellow, bold: true })
   }
 
-  line = if app.is_comparing { captions.comparison_line(app) } else { captions.season_line(app) }
-  ui.label(line, style: Style { bold: true })
+  ui.label(captions.layer_line(app), style: Style { bold: true })
 }
 
 fn handle_keys(edit app: App) {
@@ -106,6 +103,7 @@ fn handle_keys(edit app: App) {
   if ui.is_pressed(:tab) { app.switch_guess() }
   if ui.is_pressed(:char('c')) { app.toggle_comparing() }
   if ui.is_pressed(:char('b')) { app.dialog = :notebook(Scroll {}) }
+  if ui.is_pressed(:char('m')) { app.toggle_tried() }
   if ui.is_pressed(:char('s')) { app.ask_to_survey() }
   if ui.is_pressed(:char('r')) { app.ask_to_report() }
   if ui.is_pressed(:char('?')) { app.dialog = :help(:briefing) }
