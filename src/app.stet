@@ -6,7 +6,7 @@ import ./deduction
 import ./grid { Direction, Place }
 import ./help
 import ./inquiry { Inquiry, Refusal }
-import ./notebook { Notebook }
+import ./notebook { Notebook, Row }
 import ./puzzle { ValleyNumber }
 import ./scroll { Scroll }
 import ./spread { Landing, LandingYear, Weed }
@@ -31,6 +31,7 @@ pub type Layer =
   | guess
   | comparison  // where the two guesses differ
   | tried       // how well the landings in the notebook fit
+  | decision    // where a survey would tell apart the rows that fit
 
 pub type App {
   pub readonly number: ValleyNumber,
@@ -71,6 +72,12 @@ pub fn App.with_inquiry(number: ValleyNumber, inquiry: Inquiry) -> App {
 fn count_histories(inquiry: Inquiry) -> Size {
   deduction.histories(inquiry.valley, inquiry.surveys).size
 }
+
+// The notebook's rows that agree with every survey.
+pub fn App.fitting_rows(self) -> List<Row> { @notebook.fitting(@inquiry.surveys) }
+
+// How many histories fit the surveys, and aren't in the notebook.
+pub fn App.unfound(self) -> Size { @open_histories - @fitting_rows().size }
 
 pub fn App.move_cursor(edit self, direction: Direction) {
   if @cursor.moved(direction, 1) is some(next) { @cursor = next }
@@ -205,6 +212,17 @@ pub fn App.toggle_comparing(edit self) {
 
 pub fn App.toggle_tried(edit self) { @toggle_layer(:tried) }
 
+pub fn App.toggle_decision(edit self) {
+  found = @fitting_rows().size
+  if found < 2 {
+    return @notice.add(
+      "Deciding takes two histories that fit every survey. You've found {found} of {@open_histories}."
+    )
+  }
+
+  @toggle_layer(:decision)
+}
+
 fn App.toggle_layer(edit self, layer: Layer) {
   was_showing = @layer == layer
   @go_to(calendar.today)
@@ -270,6 +288,7 @@ fn App.survey(edit self, place: Place) {
   remaining = count_histories(@inquiry)
   ruled_out = @open_histories - remaining
   @open_histories = remaining
+  if @layer == :decision and @fitting_rows().size < 2 { @layer = :guess }
   @notice = "Survey of {place.name()}: {survey.age_words(found.age)}. "
     + "That rules out {ruled_out.with_noun("history", "histories")}."
 }

@@ -22,6 +22,7 @@ pub type Move =
   | switch_guess
   | toggle_comparing
   | toggle_tried
+  | toggle_decision
   | ask_to_survey
   | ask_to_report
   | ask_to_leave(Action)
@@ -41,6 +42,7 @@ fn App.make(edit self, move: Move) {
     :switch_guess => @switch_guess()
     :toggle_comparing => @toggle_comparing()
     :toggle_tried => @toggle_tried()
+    :toggle_decision => @toggle_decision()
     :ask_to_survey => @ask_to_survey()
     :ask_to_report => @ask_to_report()
     :ask_to_leave(action) => @ask_to_leave(action)

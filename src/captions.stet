@@ -14,11 +14,12 @@ pub fn progress_line(app: App) -> Text {
   "{histories} · {app.inquiry.surveys_left().with_noun("survey", "surveys")} left"
 }
 
-// The three lines that are right below the map.
+// The lines that are right below the map, which has room for three.
 pub fn map_lines(app: App) -> List<Text> {
   match app.layer {
     :guess | :comparison => [cursor_line(app), origins_line(app), guess_line(app)]
     :tried => [cursor_line(app), tried_line(app), guess_line(app)]
+    :decision => [unfound_line(app)] + answer_lines(app)
   }
 }
 
@@ -28,11 +29,16 @@ pub fn layer_line(app: App) -> Text {
     :guess => season_line(app)
     :comparison => comparison_line(app)
     :tried => "Each square you've tried shows the most surveys that one of its years fits."
+    :decision => "Each digit counts the answers a survey could get. At a !, no two are the same."
   }
 }
 
+fn cursor_square(app: App) -> Text {
+  "{app.cursor.name()} {app.inquiry.valley.land.terrain(app.cursor).name}"
+}
+
 fn cursor_line(app: App) -> Text {
-  var line = "{app.cursor.name()} {app.inquiry.valley.land.terrain(app.cursor).name}"
+  var line = cursor_square(app)
   if app.inquiry.survey_at(app.cursor) is some(found) {
     line.add(" · survey: {survey.age_words(found.age)}")
   }
@@ -60,6 +66,19 @@ fn tried_line(app: App) -> Text {
   if scores.is_empty() { return "You haven't tried a landing here." }
 
   scores.map(score => "{score.year} fits {score.agreeing}").join(", ")
+}
+
+fn unfound_line(app: App) -> Text {
+  "{cursor_square(app)} · {app.unfound().with_noun("history is", "histories are")} yet to be found"
+}
+
+// At most four histories fit a valley that's dealt, so these take at most two lines.
+fn answer_lines(app: App) -> List<Text> {
+  answers = app.fitting_rows().map(row => {
+    "{row.first().short_name()}: {survey.age_words(row.today.value.age(app.cursor))}"
+  })
+
+  answers.chunks(2).map(pair => pair.join(" · "))
 }
 
 fn guess_line(app: App) -> Text {
@@ -128,6 +147,8 @@ pub proof fn captions_keep_the_secret(one: App, other: App) {
   claim comparison_line(one) == comparison_line(other)
   claim season_line(one) == season_line(other)
   claim tried_line(one) == tried_line(other)
+  claim unfound_line(one) == unfound_line(other)
+  claim answer_lines(one) == answer_lines(other)
   claim map_lines(one) == map_lines(other)
   claim layer_line(one) == layer_line(other)
 }

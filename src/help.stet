@@ -66,7 +66,7 @@ pub fn text(page: Page) -> Text {
       s             survey here        n             new valley
       r             report             q             quit
       b             notebook           ?             this help
-      m             map your tries
+      m             map your tries     d             where to survey
       """
   }
 }

@@ -4,6 +4,7 @@ import ./app { App }
 import ./calendar { Age, When }
 import ./grid { Direction, Place }
 import ./land { Terrain }
+import ./notebook { Row }
 import ./spread { Weed }
 import ./survey { Survey, Verdict }
 import ./valley { Route, Valley }
@@ -35,14 +36,20 @@ const cursor_style = Style { color: :numbered(226), background: :numbered(16), r
 const patch_colors: [u8; calendar.year_count] = [53, 54, 91, 127, 128, 164, 165, 201]
 
 // What the tiles need, worked out once for the whole map.
-data Scene { now: Weed, before: Weed, other_today: Weed, origins: List<Place> }
+data Scene { now: Weed, before: Weed, other_today: Weed, origins: List<Place>, fitting: List<Row> }
 
 fn Scene.new(app: App) -> Scene {
   before = if app.when.previous() is some(when) { app.weed_at(when) } else { spread.no_weed }
 
   // Winter's origins are just the neighbors, so they aren't marked.
   origins = if app.when.season == :winter { [] } else { app.seed_origins() }
-  Scene { now: app.weed_at(app.when), before, other_today: app.other_weed_today(), origins }
+  Scene {
+    now: app.weed_at(app.when),
+    before,
+    other_today: app.other_weed_today(),
+    origins,
+    fitting: app.fitting_rows(),
+  }
 }
 
 pub fn draw(edit frame: Frame, app: App) {
@@ -79,6 +86,7 @@ fn tile_at(app: App, scene: Scene, place: Place) -> Tile {
     :comparison =>
       comparison_tile(place, scene.now.age(place), scene.other_today.age(place)) else ground
     :tried => tried_tile(app, place) else ground
+    :decision => decision_tile(scene.fitting, place) else ground
   }
 }
 
@@ -113,6 +121,14 @@ fn tried_tile(app: App, place: Place) -> Tile? {
     left: numeral(best),
     style: colored(16, if best == app.inquiry.surveys.size { 123 } else { 74 }),
   }
+}
+
+// Returns none if the rows all give the same answer here.
+fn decision_tile(fitting: [Row], place: Place) -> Tile? {
+  count = notebook.answers(fitting, place).size
+  if count < 2 { return none }
+  if count < fitting.size { return Tile { left: numeral(count), style: colored(16, 74) } }
+  Tile { left: numeral(count), right: '!', style: colored(16, 123) }
 }
 
 fn survey_tile(found: Survey, verdict: Verdict?) -> Tile {

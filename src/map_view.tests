@@ -164,7 +164,8 @@ test "all that's drawn can be seen, however many colors the terminal has" {
 
   frames.push(player.frame_after("\tl\rc"))
   for name in ["T7", "U6"] { player.guess(landing(name, 2020)) }
-  frames.push(player.frame_after("m"))
+  player.guess(landing("U7", 2019))
+  for key in ["m", "d"] { frames.push(player.frame_after(key)) }
   for palette in ColorSupport.all {
     expect frames.flat_map(frame => invisible_text(frame, palette).keys()) == []
   }

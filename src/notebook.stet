@@ -1,5 +1,6 @@
 // The landings that the player has tried, and what the surveys say of them. Nothing here sees the
 // truth.
+import ./calendar { Age }
 import ./grid { Place }
 import ./spread { Landing, LandingYear, Weed }
 import ./survey { Survey }
@@ -11,6 +12,13 @@ pub data Row { today: Frozen<Weed>, landings: List<Landing> } where not landings
 
 // The landing that the row is named for.
 pub fn Row.first(self) -> Landing { @landings[0] }
+
+// The different things that a survey of this square could find, if one of these rows is true.
+pub fn answers(rows: [Row], place: Place) -> List<Age?> {
+  var different = List<Age?>()
+  for row in rows { different.push_unique(row.today.value.age(place)) }
+  different
+}
 
 // No verdict is stored, so none can be out of date.
 pub type Notebook {

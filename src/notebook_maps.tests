@@ -1,7 +1,7 @@
 // These read the notebook's maps off the screen, as the player does.
 import ./fixtures { landing, square }
 import ./grid
-import ./playing { Player, player_with_three_rows, tile, tiles }
+import ./playing { Player, notebook_lines, player_with_three_rows, tile, tiles }
 
 // Each square that shows anything but its ground or a survey, as in "N8 6".
 fn marks(screen: Str) -> List<Text> {
@@ -60,7 +60,7 @@ fn player_with_two_that_fit() -> Player {
 
 test "a map of today ends at its own key, or at a landing, a step or play" {
   var player = player_with_two_that_fit()
-  for key in ["c", "m"] {
+  for key in ["c", "m", "d"] {
     for ending in [key, "\r", "]", "[", ".", ",", "p", "t", "1", "rn", "b\r"] {
       player.guess(landing("M9", 2021))
       player.jump_to(square("M9"))
@@ -74,15 +74,113 @@ test "a map of today ends at its own key, or at a landing, a step or play" {
 
 test "a map of today lasts through moves, Tab, refusals and a look at the notebook" {
   var player = player_with_two_that_fit()
-  before = player.press(each("c", "m"))
+  before = player.press(each("c", "m", "d"))
   _ = player.press_at("K11", "\rs\t\tbjbb\x1b")
   expect player.press_at("M9", "") == before
 }
 
 test "only one map of today shows at a time" {
   var player = player_with_two_that_fit()
-  (first, second) = each(("c", "m"), ("m", "c"))
+  (first, second) = each(("c", "m"), ("m", "d"), ("d", "c"), ("d", "m"))
   plain = player.press("t")
   alone = player.press(second)
   expect player.press(second + first + second) == alone and player.press(second) == plain
+}
+
+// How many squares have each mark, as in "134×2 17×3!".
+fn tally(screen: Str) -> Text {
+  var counts = Map<Text, Int>()
+  for mark in marks(screen) { counts.increment("{mark.words().list()[1]}") }
+  counts.keys().sorted().map(mark => "{counts[mark]}×{mark}").join(" ")
+}
+
+test "d is refused until two rows fit, and the map stays as it was" {
+  var player = Player.new(valley: 777)
+  expect player.press("d").contains("two histories that fit every survey. You've found 0 of 3.")
+
+  player = player_with_three_rows()
+  before = player.press(each("b\x1b", "m"))
+  refused = player.press("d")
+  expect refused.contains("You've found 1 of 3.") and tiles(refused) == tiles(before)
+}
+
+test "two landings that leave one valley aren't enough for d" {
+  var player = Player.new(valley: 2)
+  for name in ["D7", "D4"] { player.guess(landing(name, 2021)) }
+  expect player.press("d").contains("You've found 1 of 3.")
+  expect tally(player.press_at("B3", "\rd")) == "70×2!"
+}
+
+test "d counts the answers of the rows that fit, and follows each find and survey" {
+  var player = player_with_three_rows()
+  _ = player.press("mbjjj\r")
+  of_two = player.press_at("M9", "\t\rd")
+  expect tally(of_two) == "70×2!" and not marks(of_two).any(mark => mark.starts_with("S5 "))
+  expect lines_below(of_two)[0] == "M9 meadow · 1 history is yet to be found"
+
+  expect player.press_at("P12", "\t\rb").contains("Found 3 of 3 that fit · 5 landings tried")
+  _ = player.press("bd")
+  of_three = player.press_at("W1", "")
+  expect tally(of_three) == "134×2 17×3!"
+  expect tile(of_three, "S5") == "2 " and tile(of_three, "W1") == "3!"
+  expect lines_below(of_three) == [
+    "W1 field · 0 histories are yet to be found",
+    "N8 2021: 0 years · M9 2021: bare",
+    "P12 2020: 2 years",
+  ]
+
+  surveyed = player.press_at("X6", "sy")
+  expect surveyed.contains("Survey of X6: 1 year.") and tally(surveyed) == "70×2!"
+  expect lines_below(surveyed)[1..] == ["N8 2021: 1 year · M9 2021: 1 year", ""]
+  expect notebook_lines(player.press("b"))[..7] == [
+    "Found 2 of 2 that fit · 5 landings tried",
+    "  Survey    1234567",
+    "> N8 2021   ✓✓✓✓✓✓✓ (7)",
+    "  M9 2021   ✓✓✓✓✓✓✓ (7)",
+    "  P12 2020  ✓✓✓✓✓✓✗ (6)",
+    "  K9 2021   ✓✗✓✓✗✗✓ (4)",
+    "  K9 2020   ✓✗✗✓✗✗✓ (3)",
+  ]
+
+  expect tile(player.press("bm"), "K9") == "4 "
+}
+
+test "a survey that leaves fewer than two rows ends d, and the truth is never added" {
+  var player = Player.new(valley: 777)
+  _ = player.press_at("P12", "\r")
+  mapped = player.press_at("M9", "\t]\rd")
+  expect tally(mapped) == "107×2!" and tile(mapped, "P6") == "2!"
+
+  surveyed = player.press_at("P6", "sy")
+  expect surveyed.contains("Survey of P6: 2 years.") and player.app.layer == :guess
+  before = player.press("b")
+  expect before.contains("Found 0 of 1 that fit · 2 landings tried")
+
+  expect player.press("b\try").contains("The team digs in the wrong place")
+  watching = player.press("\rt")
+  expect watching.contains("Truth: N8 in 2021") and watching.contains("Tab Report (P12 2020)")
+  expect player.press("b") == before
+  expect player.press(each("", "j") + "\r").contains("The report is in.")
+  expect player.press("hl") == watching
+  expect marks(player.press("m")) == ["M9 6", "P12 6"]
+  expect player.press("nb").contains("· 0 landings tried")
+}
+
+test "d can still be read after the report" {
+  var player = player_with_two_that_fit()
+  before = player.press("d")
+  expect marks(player.press("ry\rd")) == marks(before)
+}
+
+test "the answers of four histories fit below the map" {
+  var player = Player.new()
+  for (name, year) in [("T7", 2020), ("U6", 2020), ("U7", 2019), ("O13", 2019)] {
+    player.guess(landing(name, year))
+  }
+
+  expect lines_below(player.press_at("U6", "d")) == [
+    "U6 meadow · 0 histories are yet to be found",
+    "T7 2020: 4 years · U6 2020: 6 years",
+    "U7 2019: 6 years · O13 2019: 4 years",
+  ]
 }

@@ -104,6 +104,7 @@ fn handle_keys(edit app: App) {
   if ui.is_pressed(:char('c')) { app.toggle_comparing() }
   if ui.is_pressed(:char('b')) { app.dialog = :notebook(Scroll {}) }
   if ui.is_pressed(:char('m')) { app.toggle_tried() }
+  if ui.is_pressed(:char('d')) { app.toggle_decision() }
   if ui.is_pressed(:char('s')) { app.ask_to_survey() }
   if ui.is_pressed(:char('r')) { app.ask_to_report() }
   if ui.is_pressed(:char('?')) { app.dialog = :help(:briefing) }

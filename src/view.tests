@@ -191,7 +191,7 @@ test "a new valley starts from scratch" {
   expect fresh.contains("3 surveys left") and fresh.contains("Guess A: none yet")
 }
 
-const game_keys = "hjkl\r[].,pt\tcbmsrnq179?\x1b"
+const game_keys = "hjkl\r[].,pt\tcbmdsrnq179?\x1b"
 
 fn key_for(choice: u8) -> Text { "{Char(game_keys.bytes[choice % game_keys.size])}" }
 
