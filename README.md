@@ -16,7 +16,7 @@ Where the Weed Came Ashore · valley 777         3 histories fit · 3 surveys le
  6       0 1 1 1 1 2 3 4 3 3 3✓3 2 2 1 1 ~~~~~~~~1  2024  2  high 5 B13→W3  SE 3
  7 . .     0 1 1 1✓1 2 3 2 2 3 2 2 2 ~~~~~~2 1 ~~~~ 2025  1  low  4 A7→X11  W  4
  8 . . 0 0 1 1 1 1 2 3 4 3 2 2 2 2 ~~~~~~2 1 0 0 ~~ 2026  0  low  3 W3→D14  SW 4
- 9 : 0 0 0 0 1 1 1 1 2 5@4 3 2 2 ~~~~2 1 1 0 . 0 1
+ 9 : 0 0 0 0 1 1 1 1 2 5@4 3 2 2 ~~~~2 1 1 0 . 0 1  b notebook  m map  d decide
 10 ~~~~0 0 0 0 1 ~~~~~~2 2 2 2 ~~~~2 2 1 0 0 0 . 0  Survey  found    your guess
 11 ~~~~~~~~~~~~~~~~~~~~~~~~~~~~~~2 2 1 0 0 1 1✓0 .  1 N6    3 years  ✓ agrees
 12 -✗0 ~~~~~~~~~~0 0 0 ~~~~~~~~2 2 2 1 0   0 0      2 P2    2 years  ✗ too young

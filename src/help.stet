@@ -25,12 +25,15 @@ pub fn text(page: Page) -> Text {
       1. Land a guess with Enter, and step it forward with Space.
       2. See where it disagrees with the surveys. If its patches are too old,
          land it later or further away. If too young, earlier or nearer.
-      3. A few histories fit them all. Keep two with Tab, compare them with
-         c, and spend one of your {inquiry.survey_allowance} surveys where they differ.
-      4. Report with r. Guesses are free, but you get just one report. It
+      3. The notebook, at b, keeps every landing you try, best first. Enter
+         brings one back. Press m to map them, and try near the best.
+      4. A few histories fit every survey, and the notebook says how many
+         you've found. With two or more, d maps where they differ. Spend one
+         of your {inquiry.survey_allowance} surveys there. Tab and c compare any two guesses.
+      5. Report with r. Guesses are free, but you get just one report. It
          wins if it gives every square today its true patch and age.
 
-      Stuck? Press 1 to go to the oldest survey, in the year it took root.
+      Stuck? Press 1 to go to the first survey, in the year it took root.
       Step through that year, and follow its seed back a year at a time.
       """
     :rules => """
@@ -57,6 +60,9 @@ pub fn text(page: Page) -> Text {
       4+ it took root this season           4@ your landing
       4? a survey (- is bare)               4✓ 4✗ your guess agrees, or not
        * seed from here reaches the cursor this season
+      4  with m: the most surveys that a landing you tried there agrees with
+      2  with d: how many answers the notebook's fitting histories give there
+      2! no two of them give the same, so one survey tells them all apart
 
       arrows, hjkl  move               . or Space    next season
       Enter         land here          ,             previous season

@@ -76,7 +76,7 @@ table keys_named(word: Str) -> Str {
 
 test "the help lists just the keys that the game takes" {
   var typed = tui.InputParser.new(100)
-  for line in text(:map_and_keys).lines()[6..] {
+  for line in text(:map_and_keys).lines()[9..] {
     padded = line.pad_end(47)
     for column in [padded[..14], padded[33..47]] {
       for word in column.words() { typed.push(keys_named(word)) }
@@ -91,4 +91,21 @@ test "the help lists just the keys that the game takes" {
   taken = player.session.active_events()
   expect listed.filter(key => not taken.has(key)) == []
   expect taken.filter(key => not listed.has(key)) == []
+}
+
+// Valley 1's weed landed at T7 in 2020, so U7 is older than any of its opening surveys.
+test "1 goes to the first survey, as the help says, even once there's an older one" {
+  expect prose(:briefing).contains("Press 1 to go to the first survey")
+  var player = Player.new()
+  expect player.press_at("U7", "sy").contains("Survey of U7: 5 years.")
+  expect player.press("1").contains("S6 meadow · survey: 4 years")
+}
+
+test "the notebook's keys are in the briefing, and on the main screen" {
+  for words in ["The notebook, at b,", "Press m to map", "d maps where"] {
+    expect prose(:briefing).contains(words)
+  }
+
+  var player = Player.new()
+  expect player.press(each("", "\r\t")).contains("b notebook  m map  d decide")
 }

@@ -12,7 +12,8 @@ pub fn show(app: App) {
   ui.label("Year age flood  mower   wind", style: heading)
   for year in calendar.first_year..=calendar.this_year { record_row(app, year) }
 
-  ui.label("")
+  // The two lines of keys below the map are full.
+  ui.label("b notebook  m map  d decide")
   ui.label("Survey  found    your guess ", style: heading)
   for index, found in app.inquiry.surveys { survey_row(app, index + 1, found) }
   for _ in 0..app.inquiry.surveys_left() { ui.label("· not used yet", style: Style { dim: true }) }
