@@ -1,4 +1,5 @@
 // These read the notebook's maps off the screen, as the player does.
+import ./deduction
 import ./fixtures { landing, square }
 import ./grid
 import ./playing { Player, notebook_lines, player_with_three_rows, tile, tiles }
@@ -183,4 +184,27 @@ test "the answers of four histories fit below the map" {
     "T7 2020: 4 years · U6 2020: 6 years",
     "U7 2019: 6 years · O13 2019: 4 years",
   ]
+}
+
+test "with every landing tried, the last row can be reached and d still counts" {
+  set_time_limit(120s)
+  var player = Player.new(valley: 2)
+  for tried in deduction.all_landings(player.app.inquiry.valley) { player.guess(tried) }
+
+  var screen = player.press("b")
+  expect screen.contains("Found 3 of 3 that fit · 576 landings tried")
+  var seen = Set<Text>()
+  for _ in 0..29 {
+    expect not screen.contains("…")
+    for line in notebook_lines(screen)[2..21] { seen.add(line[2..]) }
+    screen = player.press("\x1b[6~")
+  }
+
+  expect seen.size == 518 and screen.contains("row 518 of 518")
+  expect notebook_lines(screen)[20].starts_with(">")
+  [dying] =
+    seen.keys().filter(line => line.contains("more")) else panic("one row has too many to name")
+  expect dying.contains("S4 2019") and dying.count(" 20") == 5 and dying.ends_with("and 13 more")
+  expect tally(player.press("bd")) == "60×2 12×3!"
+  expect marks(player.press("m")).size == 144 - 3  // Surveys cover three of the squares.
 }

@@ -13,7 +13,9 @@ fn wait_for(terminal: net.Conn, edit screen: tui.Pane, text: Str) {
   }
 }
 
-fn main() {
+// Types each move's keys, waits until the screen has its text, and at the end expects q to quit.
+// Returns how long each move took.
+fn play(valley: u32, moves: [(Text, Text)]) -> List<Duration> {
   program = settings.program("PROGRAM") else panic("PROGRAM isn't set")
   options = exec.Start {
     input: :terminal,
@@ -23,23 +25,14 @@ fn main() {
     input_permit: exec.any_input(),
   }
 
-  :started(child) = exec.start("{program} 1", options) else panic("it didn't start")
+  :started(child) = exec.start("{program} {valley}", options) else panic("it didn't start")
   terminal = Exec.stream(child, :input) else panic("it has no terminal")
-  var screen = tui.Pane.new(80, 24, 0)
-
-  // This plays valley 1 to a win. Its first survey is of S6, and the weed landed at T7 in 2020.
-  moves: List<(Text, Text)> = [
-    ("", "A purple weed"),
-    ("   ", "4 histories fit"),
-    ("1lj\r", "the weed comes ashore at T7"),
-    ("p", "fits 6 of 6"),
-    ("lksy", "Survey of U6: 4 years."),
-    ("ry", "You found the source"),
-  ]
-
+  var screen = tui.Pane.new(80, 24, 0), times = List<Duration>()
   for (keys, text) in moves {
+    start = Clock.monotonic()
     terminal.add(keys.bytes)
     wait_for(terminal, edit screen, text)
+    times.push(Clock.monotonic() - start)
   }
 
   terminal.add("q".bytes)
@@ -47,4 +40,51 @@ fn main() {
   // Read to the end, since it can't end while the terminal's buffer is full.
   while tasks.limit_waits(10s, () => terminal.next()) is not none {}
   if not exec.wait_for_end(child) is :exited(0) { panic("it didn't end cleanly") }
+  times
+}
+
+// Valley 1's first survey is of S6, and its weed landed at T7 in 2020.
+fn play_to_a_win() {
+  _ = play(1, [
+    ("", "A purple weed"),
+    ("   ", "4 histories fit"),
+    ("1lj\r", "the weed comes ashore at T7"),
+    ("p", "fits 6 of 6"),
+    ("lksy", "Survey of U6: 4 years."),
+    ("ry", "You found the source"),
+  ])
+}
+
+// Tries every square of valley 2 in every year, and then times single keys.
+fn fill_the_notebook() {
+  var moves: List<(Text, Text)> = [("", "A purple weed"), ("   [" + "k".repeat(8), "M1 ")]
+  for row in 1..=16 {
+    moves.push(("h".repeat(23), "A{row} "))
+    moves.push(("\r]]]l\r[[[l".repeat(12) + "j", "X{min(row + 1, 16)} "))
+  }
+
+  timed: List<(Text, Text)> = [
+    ("b", "Found 3 of 3 that fit · 576 landings tried"),
+    ("j", "row 2 of 518"),
+    ("\x1b[6~", "row 21 of 518"),
+    ("\r", "Today"),
+    ("m", "Each square you've tried"),
+    ("1", "Spring"),
+    ("m", "Each square you've tried"),
+    ("d", "0 histories are yet to be found"),
+    ("d", "Today"),
+    ("r", "You get one report."),
+    ("y", "The weed came ashore at D7"),
+  ]
+
+  times = play(2, moves + timed)[moves.size..].sorted()
+  Console.print("with a full notebook, keys took {times}")
+
+  // The middle time is used, so that one stall of a busy machine doesn't count.
+  if times[times.size / 2] > 100ms { panic("keys are slow with a full notebook") }
+}
+
+fn main() {
+  play_to_a_win()
+  fill_the_notebook()
 }
