@@ -1,18 +1,7 @@
 // These read the notebook's maps off the screen, as the player does.
 import ./deduction
 import ./fixtures { landing, square }
-import ./grid
-import ./playing { Player, notebook_lines, player_with_three_rows, tile, tiles }
-
-// Each square that shows anything but its ground or a survey, as in "N8 6".
-fn marks(screen: Str) -> List<Text> {
-  shown = tiles(screen)
-  grid.places.filter_map(place => {
-    is_ground = ["~~", ": ", ". ", "  ", "^^"].has(shown[place.index()])
-    if is_ground or shown[place.index()].char_list()[1] is '✓' | '✗' | '?' { return none }
-    "{place.name()} {shown[place.index()].trim()}"
-  })
-}
+import ./playing { Player, marks, notebook_lines, player_with_three_rows, tile, tiles }
 
 // The three lines below the map, without the panel beside them.
 fn lines_below(screen: Str) -> List<Text> {

@@ -81,3 +81,13 @@ pub fn notebook_lines(screen: Str) -> List<Text> {
   screen.lines()[1..23]
     .map(line => "{line.char_list()[2..78].map(cell => "{cell}").join("").trim_end()}")
 }
+
+// Each square that shows anything but its ground or a survey, as in "N8 6".
+pub fn marks(screen: Str) -> List<Text> {
+  shown = tiles(screen)
+  grid.places.filter_map(place => {
+    is_ground = ["~~", ": ", ". ", "  ", "^^"].has(shown[place.index()])
+    if is_ground or shown[place.index()].char_list()[1] is '✓' | '✗' | '?' { return none }
+    "{place.name()} {shown[place.index()].trim()}"
+  })
+}

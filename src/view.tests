@@ -233,15 +233,15 @@ test "new surveys give away only what they find, in words or in colors" {
       and outcomes.all(today => today.age(place) == outcomes[0].age(place))
   })
 
-  // Each round looks at both guesses, the dialogs and the refusals, and then surveys. The last
-  // survey is refused.
+  // Each round looks at both guesses, the notebook, its maps, the dialogs and the refusals, and
+  // then surveys. The last survey is refused.
   for place in undisputed[..4] {
     for guess in [sources[0], sources[sources.size - 1]] {
       for edit player in players { player.guess(guess) }
       for keys in ["r", "n\t"] { expect_one_screen(edit players, keys) }
     }
 
-    for keys in ["c", "1", "s"] { expect_one_screen(edit players, keys) }
+    for keys in ["c", "m", "d", "b", "j\r", "1", "s"] { expect_one_screen(edit players, keys) }
     for edit player in players {
       player.jump_to(grid.Place { column: 0, row: dealt.valley.land.river[0] })
     }
