@@ -1,5 +1,5 @@
 // The state of the interface, and what the player can do to it.
-part app_secrecy
+part app_notebook, app_secrecy
 
 import ./calendar { When }
 import ./deduction
@@ -57,6 +57,13 @@ pub type App {
 }
   // The count in the title bar is never out of date.
   claim @open_histories == deduction.histories(@inquiry.valley, @inquiry.surveys).size
+  claim @notebook.valley == @inquiry.valley
+  // Until the report, both guesses are always in the notebook.
+  claim if @inquiry.report is none and @guess is some(landing) { @notebook.has(landing) }
+  claim if @inquiry.report is none and @other_guess is some(landing) { @notebook.has(landing) }
+  // The other maps only ever show today, and there's always something for a survey to decide.
+  claim @layer == :guess or @when == calendar.today
+  claim if @layer == :decision { @notebook.fitting(@inquiry.surveys).size >= 2 }
 
 pub fn App.new(number: ValleyNumber) -> App { App.with_inquiry(number, puzzle.deal(number)) }
 
@@ -166,6 +173,14 @@ pub fn App.land_at(edit self, place: Place) {
     @guess == old @guess
   }
 
+  // The notebook gains the landing just when it's made.
+  claim every landing: Landing {
+    @notebook.has(landing)
+      == ((old @notebook).has(landing)
+        or (@inquiry.landing_refusal(place) is none
+          and landing == Landing { place, year: old @landing_year }))
+  }
+
   if @inquiry.landing_refusal(place) is some(refusal) { return @notice.add(refusal.message) }
 
   landing = Landing { place, year: @landing_year }
@@ -187,6 +202,18 @@ pub fn App.shift_year(edit self, years: i8) {
 
 // Closes the notebook, and makes one of its rows the guess again.
 pub fn App.recall(edit self, rank: Size) {
+  claim identical(@inquiry, old @inquiry) and identical(@notebook, old @notebook)
+  claim @other_guess == old @other_guess and @slot == old @slot
+  claim if @inquiry.report is none {
+    @guess is some(landing)
+      and landing == @notebook.ranked(@inquiry.surveys)[rank].first()
+      and @cursor == landing.place
+      and @landing_year == landing.year
+      and @when == calendar.today
+  } else {
+    @guess == old @guess
+  }
+
   landing = @notebook.ranked(@inquiry.surveys)[rank].first()
   @dialog = none
   if @inquiry.report is not none { return @notice.add(Refusal.closed.message) }
@@ -224,6 +251,8 @@ pub fn App.toggle_decision(edit self) {
 }
 
 fn App.toggle_layer(edit self, layer: Layer) {
+  proved require layer != :decision or @fitting_rows().size >= 2
+
   was_showing = @layer == layer
   @go_to(calendar.today)
   if not was_showing { @layer = layer }
@@ -274,6 +303,13 @@ pub fn App.carry_out(edit self, action: Action) {
     @inquiry.report?.landing == some(landing) and @inquiry.surveys == before.surveys
   }
 
+  // Only a new valley changes the notebook, and that empties it.
+  claim if action == :new_valley {
+    every landing: Landing { not @notebook.has(landing) }
+  } else {
+    identical(@notebook, old @notebook)
+  }
+
   @dialog = none
   match action {
     :survey(place) => @survey(place)
@@ -288,7 +324,7 @@ fn App.survey(edit self, place: Place) {
   remaining = count_histories(@inquiry)
   ruled_out = @open_histories - remaining
   @open_histories = remaining
-  if @layer == :decision and @fitting_rows().size < 2 { @layer = :guess }
+  if @layer == :decision and @notebook.fitting(@inquiry.surveys).size < 2 { @layer = :guess }
   @notice = "Survey of {place.name()}: {survey.age_words(found.age)}. "
     + "That rules out {ruled_out.with_noun("history", "histories")}."
 }

@@ -120,6 +120,7 @@ pub fn Inquiry.file_report(edit self, landing: Landing) {
   // There's one report, and it can name any square of the floodplain.
   claim succeeds == (old @report is none and @valley.land.terrain(landing.place).is_floodplain)
   claim if succeeds { @report?.landing == some(landing) } else { @report == old @report }
+  claim if succeeds { @report?.is_win == some((old self).would_win(landing)) }
   claim @valley == old @valley and @source == old @source and @surveys == old @surveys
 
   if @landing_refusal(landing.place) is some(refusal) { fail refusal }
@@ -132,6 +133,11 @@ pub fn Inquiry.revealed_source(self) -> Landing? {
   claim result == if @report is none { none } else { some(@source) }
 
   if @report is none { none } else { @source }
+}
+
+// Whether this landing would win, if it were reported.
+pub spec fn Inquiry.would_win(self, landing: Landing) -> Bool {
+  weed_today(@valley, landing) == weed_today(@valley, @source)
 }
 
 // The player is never told that a winning guess, such as the truth, disagrees with a survey.

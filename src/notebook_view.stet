@@ -80,3 +80,11 @@ fn other_landings(row: Row, room: Int) -> Text {
 
   "  and {names.size} more"
 }
+
+// Until the report is in, the heading doesn't depend on the source. The rows can't, since
+// `row_line` is given only the notebook's row and the surveys.
+pub proof fn the_heading_keeps_the_secret(one: App, other: App) {
+  require one.looks_like(other)
+
+  claim heading(one) == heading(other)
+}

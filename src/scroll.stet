@@ -10,6 +10,8 @@ pub data Scroll { selected: Size = 0, top: Size = 0 }
 pub fn Scroll.moved(self, rows: i8, count: Size) -> Scroll {
   require count > 0
 
+  claim result.selected < count and result.top <= result.selected < result.top + screenful
+
   selected = (@selected + rows).clamp(0, count - 1)
   Scroll { selected, top: @top.clamp(selected - screenful + 1, selected) }
 }

@@ -64,6 +64,8 @@ pub fn fits(today: Weed, surveys: [Survey]) -> Bool {
 }
 
 pub fn count_agreeing(today: Weed, surveys: [Survey]) -> Size {
+  claim result == surveys.count(found => today.age(found.place) == found.age)
+
   surveys.count(survey => survey.judge(today) == :agrees)
 }
 

@@ -1,0 +1,34 @@
+// Proofs of what the notebook promises the player. The game never calls any of this.
+part of app
+
+// No move costs anything or loses a landing. One that adds a landing has just made it the guess,
+// before the report. Once that's in, leaving goes straight to `carry_out`, which has its own
+// claims.
+pub fn moves_note_only_guesses(edit game: App, move: Move) fails nothing {
+  proved require game.inquiry.report is none or move is not :ask_to_leave(_)
+
+  claim identical(game.inquiry, old game.inquiry)
+  claim every landing: Landing {
+    game.notebook.has(landing)
+      == ((old game.notebook).has(landing)
+        or (game.inquiry.report is none and game.guess == some(landing)))
+  }
+
+  game.make(move)
+}
+
+// The heading never says that more were found than fit. When it says that they all were, reporting
+// one of those rows would win.
+pub proof fn one_of_all_that_fit_wins(game: App) {
+  claim game.fitting_rows().size <= game.open_histories
+  claim if game.fitting_rows().size == game.open_histories {
+    any row in game.fitting_rows() { game.inquiry.would_win(row.first()) }
+  }
+
+  inquiry.the_truth_is_counted(game.inquiry)
+  pigeonhole(
+    game.fitting_rows(),
+    row => row.today.value,
+    deduction.histories(game.inquiry.valley, game.inquiry.surveys),
+  )
+}
