@@ -25,6 +25,8 @@ pub proof fn one_of_all_that_fit_wins(game: App) {
     any row in game.fitting_rows() { game.inquiry.would_win(row.first()) }
   }
 
+  // The rows are different histories among those counted, so as many of them must be all of them,
+  // and the truth is one.
   inquiry.the_truth_is_counted(game.inquiry)
   pigeonhole(
     game.fitting_rows(),
