@@ -55,12 +55,14 @@ fn play_to_a_win() {
   ])
 }
 
-// Tries every square of valley 2 in every year, and then times single keys.
+// Tries every square of valley 2 in every year, a few keys at a time so that no wait is long, and
+// then times single keys.
 fn fill_the_notebook() {
   var moves: List<(Text, Text)> = [("", "A purple weed"), ("   [" + "k".repeat(8), "M1 ")]
   for row in 1..=16 {
-    moves.push(("h".repeat(23), "A{row} "))
-    moves.push(("\r]]]l\r[[[l".repeat(12) + "j", "X{min(row + 1, 16)} "))
+    moves.push(("h".repeat(23), "\nA{row} "))
+    for column in "CEGIKMOQSUWX".chars { moves.push(("\r]]]l\r[[[l", "\n{column}{row} ")) }
+    moves.push(("j", "\nX{min(row + 1, 16)} "))
   }
 
   timed: List<(Text, Text)> = [
