@@ -34,6 +34,20 @@ Tab Guess B  c compare  s survey  r report  n new  ? help  q quit
 
 Each digit is a patch's age today. This guess, at `@`, agrees with three surveys and misses three.
 
+Every landing that you try goes into a notebook. `b` opens it, with the best first, and says how
+many of the histories that fit you've found. Enter on a row makes it your guess again.
+
+```
+Found 1 of 3 that fit · 3 landings tried
+  Survey    123456
+> N8 2021   ✓✓✓✓✓✓ (6)
+  K9 2021   ✓✗✓✓✗✗ (3)
+  K9 2020   ✓✗✗✓✗✗ (2)
+```
+
+`m` maps the squares that you've tried, by how many surveys they agree with. Once two rows fit, `d`
+maps how many different answers they give on each square. A survey at a `!` tells them all apart.
+
 ## Running it
 It needs a UTF-8 terminal of at least 80 by 24. It's best in 256 colors, and works with none.
 
@@ -63,11 +77,21 @@ Proved, for calls that finish:
 - The count of histories is up to date, includes the truth, and has each valley that fits just once.
 - You can win any valley that's dealt, without luck: survey where two fitting histories differ until
   one is left, and report it. This rests on the check below.
-- Until you report, the source affects the moves, refusals, captions, questions and map squares only
-  through the surveys. These proofs list the functions that they cover, so a new one has to be
-  added. They leave out the side panel, the layout and the key bindings, and the dealer's choice of
-  puzzle (see NOTES.md). The limits in package.stet keep the panel, the layout and the captions from
-  calling for a survey or a report themselves.
+- The notebook gains a landing just when you make it, counts it once, and keeps it until a new
+  valley. Nothing is added after the report. Landings share a row just when they leave the same
+  valley, and rows that agree with more surveys come first.
+- The rows that fit, and each tried year's count, go by the surveys as they now stand. `d` only
+  shows while two or more rows fit.
+- You've never found more histories than fit. When you've found them all, one of those rows would
+  win.
+- Using the notebook or its maps costs nothing. Taking up a row leaves the other guess alone, and
+  after the report it changes neither.
+- Until you report, the source affects the moves, refusals, captions, questions, map squares and the
+  notebook and its heading only through the surveys. These proofs list the functions that they
+  cover, so a new one has to be added. They leave out the side panel, the layout, the text of the
+  notebook's rows and the key bindings, and the dealer's choice of puzzle, which can hint at the
+  source (see NOTES.md). The limits in package.stet keep the code that draws from calling for a
+  survey or a report itself.
 
 Checked each time a valley is dealt: the opening surveys leave three or four histories. If they
 don't, the dealer tries again.
@@ -76,6 +100,8 @@ Only tested:
 - That dealing finishes, and that the mower never cuts a square twice.
 - That the screen shows these answers faithfully: the records, the map, and the words for verdicts,
   hints and refusals. Only a wind's letters and arrow are proved to match its direction.
+- The notebook's page and the marks on its two maps, which are compared with a plain model. Also
+  that ties go to the first tried, scrolling, and that keys stay quick with all 576 landings tried.
 - That no mark is the color of its background, in 16 colors or more.
 - What each key does, that only `y` agrees, and that the game waits on a terminal that's too small.
 - That the whole screen is the same whichever fitting history is true, in four valleys, before and
@@ -92,8 +118,9 @@ takes. Nothing checks the rest of its wording.
 | spread | The rules that the truth and the guesses share |
 | survey, inquiry | Judging a guess; the hidden truth, the allowance and the report |
 | deduction, puzzle | Which histories fit, and dealing a fair puzzle |
-| app | The state of the interface |
-| view, map_view, side_panel, captions, dialogs, help | The screen and its keys |
-| fairness, inquiry_secrecy, app_secrecy | Only proofs: that a valley can be won, and that its source stays hidden |
+| notebook | The landings that were tried, and how they fit |
+| app, scroll | The state of the interface |
+| view, map_view, side_panel, notebook_view, captions, dialogs, help | The screen and its keys |
+| fairness, inquiry_secrecy, app_secrecy, app_notebook | Only proofs: that a valley can be won, that its source stays hidden, and what the notebook promises |
 
-test/run.stet plays the built program to a win on a real terminal.
+test/run.stet plays the built program on a real terminal, to a win and with a full notebook.
