@@ -1,7 +1,12 @@
 # Notes
 
 ## Open questions about the spec
-None. The owner has settled the four that were here, and they're now the first four other rules.
+**Is "1 or 2" right for a survey whose worth depends on what it finds?** The owner asked for the
+question at `s` to say how many histories the survey will rule out. Where the histories split
+unevenly, that number depends on which is true, so giving it would break rule 7. At X6 in valley
+777, two histories have 1 year and the third has 2. "It will rule out 1" would show that the third
+is false, and the player could back out with her survey unspent. So on just those squares, the
+question gives each number that's possible. Every case that the owner gave has only one.
 
 ## Rules that must always hold
 1. A survey never lies. It gives the true age of the patch in whole years, or says the square is bare.
@@ -18,6 +23,8 @@ None. The owner has settled the four that were here, and they're now the first f
 9. When it says that I've found all that fit, one of those rows would win.
 10. The notebook and its maps cost nothing, and tell me only what my own guesses, the surveys and
     the title bar could.
+11. What the question tells me about a survey is never contradicted by the message that follows it.
+12. Asking about a survey and then backing out costs me nothing, however often I do it.
 
 ## Other rules
 The game's help (src/help.stet) gives the rules of spread and the keys.
@@ -49,6 +56,15 @@ The game's help (src/help.stet) gives the rules of spread and the keys.
 - After the report, the two guesses become the report and the truth. They can be played and
   compared, but not moved.
 - A valley's number is from 0 to 4294967295. Anything else exits with 2.
+
+### The question about a survey
+- After the surveys left, it says "It will rule out 2 of the 3 histories that fit.", with "none" for
+  0. If the number depends on what's found, it gives each that's possible, smallest first, as in "It
+  will rule out 1 or 3 of the 4 histories that fit."
+- With one history left, it says "Only one history fits, so there's nothing left to rule out."
+- It counts histories as the title bar does, whatever the notebook, guess, season or map.
+- It's only advice. A survey that rules out nothing can be made, and costs one.
+- It fits 80 by 24, and opens with no wait that a player would notice.
 
 ### The notebook
 - Each landing that's made in either guess, by Enter, `[` or `]`, is noted once, without limit. A
