@@ -36,8 +36,8 @@ pub type Layer =
 pub type App {
   pub readonly number: ValleyNumber,
   pub readonly inquiry: Inquiry,
-  // How many different valleys still fit the surveys.
-  pub readonly open_histories: Size,
+  // The different valleys that still fit the surveys. They're too slow to find at each key.
+  pub readonly open_histories: List<Weed>,
   pub readonly notebook: Notebook,
   pub readonly cursor: Place = Place { column: grid.width / 2, row: grid.height / 2 },
   // The season that the map shows.
@@ -55,8 +55,8 @@ pub type App {
   pub dialog: Dialog? = none,
   pub readonly has_quit: Bool = false,
 }
-  // The count in the title bar is never out of date.
-  claim @open_histories == deduction.histories(@inquiry.valley, @inquiry.surveys).size
+  // The histories that the title bar counts are never out of date.
+  claim @open_histories == deduction.histories(@inquiry.valley, @inquiry.surveys)
   claim @notebook.valley == @inquiry.valley
   // Until the report, both guesses are always in the notebook.
   claim if @inquiry.report is none and @guess is some(landing) { @notebook.has(landing) }
@@ -71,20 +71,16 @@ pub fn App.with_inquiry(number: ValleyNumber, inquiry: Inquiry) -> App {
   App {
     number,
     inquiry,
-    open_histories: count_histories(inquiry),
+    open_histories: deduction.histories(inquiry.valley, inquiry.surveys),
     notebook: Notebook.new(inquiry.valley),
   }
-}
-
-fn count_histories(inquiry: Inquiry) -> Size {
-  deduction.histories(inquiry.valley, inquiry.surveys).size
 }
 
 // The notebook's rows that agree with every survey.
 pub fn App.fitting_rows(self) -> List<Row> { @notebook.fitting(@inquiry.surveys) }
 
 // How many histories fit the surveys, and aren't in the notebook.
-pub fn App.unfound(self) -> Size { @open_histories - @fitting_rows().size }
+pub fn App.unfound(self) -> Size { @open_histories.size - @fitting_rows().size }
 
 pub fn App.move_cursor(edit self, direction: Direction) {
   if @cursor.moved(direction, 1) is some(next) { @cursor = next }
@@ -243,7 +239,8 @@ pub fn App.toggle_decision(edit self) {
   found = @fitting_rows().size
   if found < 2 {
     return @notice.add(
-      "Deciding takes two histories that fit every survey. You've found {found} of {@open_histories}."
+      "Deciding takes two histories that fit every survey. "
+        + "You've found {found} of {@open_histories.size}."
     )
   }
 
@@ -321,8 +318,8 @@ pub fn App.carry_out(edit self, action: Action) {
 
 fn App.survey(edit self, place: Place) {
   found = @inquiry.survey(place) catch refusal { return @notice.add(refusal.message) }
-  remaining = count_histories(@inquiry)
-  ruled_out = @open_histories - remaining
+  remaining = deduction.histories(@inquiry.valley, @inquiry.surveys)
+  ruled_out = @open_histories.size - remaining.size
   @open_histories = remaining
   if @layer == :decision and @notebook.fitting(@inquiry.surveys).size < 2 { @layer = :guess }
   @notice = "Survey of {place.name()}: {survey.age_words(found.age)}. "

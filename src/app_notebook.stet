@@ -20,8 +20,8 @@ pub fn moves_note_only_guesses(edit game: App, move: Move) fails nothing {
 // The heading never says that more were found than fit. When it says that they all were, reporting
 // one of those rows would win.
 pub proof fn one_of_all_that_fit_wins(game: App) {
-  claim game.fitting_rows().size <= game.open_histories
-  claim if game.fitting_rows().size == game.open_histories {
+  claim game.fitting_rows().size <= game.open_histories.size
+  claim if game.fitting_rows().size == game.open_histories.size {
     any row in game.fitting_rows() { game.inquiry.would_win(row.first()) }
   }
 

@@ -10,7 +10,7 @@ pub fn progress_line(app: App) -> Text {
     return if made.is_win { "source found" } else { "source missed" }
   }
 
-  histories = app.open_histories.with_noun("history fits", "histories fit")
+  histories = app.open_histories.size.with_noun("history fits", "histories fit")
   "{histories} · {app.inquiry.surveys_left().with_noun("survey", "surveys")} left"
 }
 

@@ -62,8 +62,8 @@ fn question(app: App, action: Action) -> (Text, Text) {
 fn report_advice(app: App, landing: Landing) -> Text {
   advice = if not survey.fits(weed_today(app.inquiry.valley, landing), app.inquiry.surveys) {
     "This guess disagrees with a survey, so it can't be right."
-  } else if app.open_histories > 1 {
-    "It fits every survey, but it's one of {app.open_histories} histories that do."
+  } else if app.open_histories.size > 1 {
+    "It fits every survey, but it's one of {app.open_histories.size} histories that do."
   } else {
     "It's the only history that fits every survey."
   }

@@ -21,7 +21,7 @@ pub fn show(edit app: App, place: Scroll) {
 fn heading(app: App) -> Text {
   found = app.fitting_rows().size
   tried = app.notebook.landing_count().with_noun("landing", "landings")
-  "Found {found} of {app.open_histories} that fit · {tried} tried"
+  "Found {found} of {app.open_histories.size} that fit · {tried} tried"
 }
 
 fn empty_page() {
