@@ -1,5 +1,5 @@
 // What can be worked out from the records and the surveys alone. Nothing here sees the truth.
-import ./grid
+import ./grid { Place }
 import ./spread { Landing, Weed }
 import ./survey { Survey }
 import ./valley { Valley }
@@ -58,6 +58,17 @@ pub fn fitting(outcomes: [Weed], surveys: [Survey]) -> List<Weed> {
   }
 
   found
+}
+
+// How many of these histories a survey of this square would rule out, smallest first. That depends
+// on which is true, so there's more than one number unless they split evenly.
+pub fn ruled_out_counts(open: [Weed], place: Place) -> List<Size> {
+  var counts = List<Size>()
+  for supposed in open {
+    counts.push_unique(open.count(other => other.age(place) != supposed.age(place)))
+  }
+
+  counts.sorted()
 }
 
 // A survey of a square where two histories differ rules out at least one of them, whatever it

@@ -2,6 +2,8 @@
 import extra/term_ui as ui
 import extra/tui { Style }
 import ./app { Action, App, Dialog }
+import ./deduction
+import ./grid { Place }
 import ./help
 import ./inquiry { Inquiry }
 import ./notebook_view
@@ -50,12 +52,26 @@ fn question(app: App, action: Action) -> (Text, Text) {
   match action {
     :survey(place) => (
       "Survey {place.name()}?",
-      "You have {app.inquiry.surveys_left().with_noun("survey", "surveys")} left.",
+      "You have {app.inquiry.surveys_left().with_noun("survey", "surveys")} left. "
+        + survey_advice(app, place),
     )
     :report(landing) => ("Report {landing.name()}?", report_advice(app, landing))
     :new_valley => ("Start a new valley?", "This search will be lost.")
     :quit => ("Quit?", "This search will be lost.")
   }
+}
+
+// This gives every number that's possible. Picking the true one would hint at what the survey will
+// find, and the player could then back out for free.
+fn survey_advice(app: App, place: Place) -> Text {
+  open = app.open_histories
+  if open.size == 1 {
+    return "Only one history fits, so there's nothing left to rule out."
+  }
+
+  counts = deduction.ruled_out_counts(open, place)
+  how_many = if counts == [0] { "none" } else { counts.map(count => "{count}").join(" or ") }
+  "It will rule out {how_many} of the {open.size} histories that fit."
 }
 
 // This goes only by the surveys, so it tells the player nothing that she couldn't have known.

@@ -1,7 +1,7 @@
 // These read the notebook's maps off the screen, as the player does.
 import ./deduction
 import ./fixtures { landing, square }
-import ./playing { Player, marks, notebook_lines, player_with_three_rows, tile, tiles }
+import ./playing { Player, marks, notebook_lines, player_with_three_rows, tally, tile, tiles }
 
 // The three lines below the map, without the panel beside them.
 fn lines_below(screen: Str) -> List<Text> {
@@ -75,13 +75,6 @@ test "only one map of today shows at a time" {
   plain = player.press("t")
   alone = player.press(second)
   expect player.press(second + first + second) == alone and player.press(second) == plain
-}
-
-// How many squares have each mark, as in "134×2 17×3!".
-fn tally(screen: Str) -> Text {
-  var counts = Map<Text, Int>()
-  for mark in marks(screen) { counts.increment("{mark.words().list()[1]}") }
-  counts.keys().sorted().map(mark => "{counts[mark]}×{mark}").join(" ")
 }
 
 test "d is refused until two rows fit, and the map stays as it was" {

@@ -91,3 +91,10 @@ pub fn marks(screen: Str) -> List<Text> {
     "{place.name()} {shown[place.index()].trim()}"
   })
 }
+
+// How many squares have each mark, as in "134×2 17×3!".
+pub fn tally(screen: Str) -> Text {
+  var counts = Map<Text, Int>()
+  for mark in marks(screen) { counts.increment("{mark.words().list()[1]}") }
+  counts.keys().sorted().map(mark => "{counts[mark]}×{mark}").join(" ")
+}

@@ -1,0 +1,102 @@
+// These read the question about a survey off the screen, as the player does.
+import ./fixtures { landing }
+import ./playing { Player, dialog_text, tally, tile }
+
+// Presses s on a square, and returns the question's sentences.
+fn Player.ask_at(edit self, name: Str) -> Text {
+  asked = @press_at(name, "s")
+  expect asked.contains("Survey {name}?") and asked.contains("y yes   n no")
+  dialog_text(asked).cut_text("y yes").0.trim()
+}
+
+test "the question says how many histories a survey will rule out, and the survey does" {
+  var player = Player.new(valley: 777)
+  expect player.ask_at("W1")
+    == "You have 3 surveys left. It will rule out 2 of the 3 histories that fit."
+  expect player.press("n").contains("3 histories fit · 3 surveys left")
+  expect player.press("b").contains("· 0 landings tried")
+  expect player.press("bsy").contains("Survey of W1: 0 years. That rules out 2 histories.")
+}
+
+test "a refusal comes in place of the question" {
+  var player = Player.new(valley: 777)
+  for (name, reason) in [("K11", "Nothing grows there"), ("N6", "already been surveyed")] {
+    expect player.press_at(name, "s").contains(reason) and player.app.dialog is none
+  }
+}
+
+test "a survey that rules out nothing can still be made, and costs one" {
+  var player = Player.new(valley: 777)
+  expect player.ask_at("H8")
+    == "You have 3 surveys left. It will rule out none of the 3 histories that fit."
+  wasted = player.press("y")
+  expect wasted.contains("Survey of H8: 1 year. That rules out 0 histories.")
+  expect wasted.contains("3 histories fit · 2 surveys left")
+
+  expect player.ask_at("P6")
+    == "You have 2 surveys left. It will rule out 2 of the 3 histories that fit."
+  _ = player.press("y")
+  expect player.ask_at("A1")
+    == "You have 1 survey left. Only one history fits, so there's nothing left to rule out."
+  expect player.press("y").contains("That rules out 0 histories.")
+  expect player.press_at("A4", "s").contains("no surveys left") and player.app.dialog is none
+}
+
+// Four landings fit valley 2, but D4 and D7 in 2021 leave the same valley.
+test "the advice counts landings that leave the same valley once" {
+  var player = Player.new(valley: 2)
+  expect player.ask_at("A4").ends_with("It will rule out 2 of the 3 histories that fit.")
+}
+
+test "the advice goes by the surveys as they now stand, and not by the notebook" {
+  var player = Player.new(valley: 84)
+  untried = player.ask_at("V12")
+  expect untried == "You have 3 surveys left. It will rule out 3 of the 4 histories that fit."
+
+  _ = player.press("\x1b")
+  for (name, year) in [("S9", 2019), ("S10", 2019), ("T13", 2019), ("O13", 2020)] {
+    player.guess(landing(name, year))
+  }
+
+  mapped = player.press("d")
+  expect tally(mapped) == "74×2 28×3 2×4!"
+  expect tile(mapped, "V12") == "4!" and tile(mapped, "V16") == "4!"
+  expect player.ask_at("V12") == untried and player.press("\x1b") == mapped
+
+  expect player.ask_at("M12").ends_with("It will rule out 2 of the 4 histories that fit.")
+  expect player.press("y").contains("Survey of M12: 3 years. That rules out 2 histories.")
+  expect player.ask_at("V12")
+    == "You have 2 surveys left. It will rule out 1 of the 2 histories that fit."
+}
+
+// The histories split 2 and 1 at X6, 3 and 1 at I1, and 2, 1 and 1 at S2.
+test "where the number depends on what's found, the advice gives each that's possible" {
+  (valley, name, how_many) = each(
+    (777, "X6", "1 or 2 of the 3"),
+    (84, "I1", "1 or 3 of the 4"),
+    (84, "S2", "2 or 3 of the 4"),
+  )
+
+  var player = Player.new(valley: u32(valley))
+  expect player.ask_at(name)
+    == "You have 3 surveys left. It will rule out {how_many} histories that fit."
+}
+
+test "the advice is the same over any guess, season or map, and backing out changes nothing" {
+  var player = Player.new(valley: 777)
+  untried = player.ask_at("X6")
+  _ = player.press("n")
+  for name in ["N8", "M9"] {
+    player.guess(landing(name, 2021))
+    _ = player.press("\t")
+  }
+
+  for keys in ["t", ",,", "\t", "c", "m", "d"] {
+    before = player.press(keys)
+    for way_out in ["n", "\x1b"] {
+      expect player.ask_at("X6") == untried and player.press(way_out) == before
+    }
+  }
+
+  expect player.app.inquiry.surveys_left() == 3 and player.app.notebook.landing_count() == 2
+}
