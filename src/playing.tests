@@ -52,6 +52,11 @@ pub fn Player.guess(edit self, landing: Landing) {
   @app.land_at(landing.place)
 }
 
+pub fn expect_one_screen(edit players: List<Player>, keys: Str) {
+  expected = players[0].frame_after(keys).runs()
+  for at in 1..players.size { expect players[at].frame_after(keys).runs() == expected }
+}
+
 // In valley 777, guess A has tried K9 in 2020 and 2021, and the river. Guess B has N8 in 2021.
 pub fn player_with_three_rows() -> Player {
   var player = Player.new(valley: 777)

@@ -1,6 +1,12 @@
 // These read the question about a survey off the screen, as the player does.
+import ./deduction
 import ./fixtures { landing }
-import ./playing { Player, dialog_text, tally, tile }
+import ./grid
+import ./inquiry { Inquiry }
+import ./playing { Player, dialog_text, expect_one_screen, tally, tile }
+import ./puzzle
+import ./spread
+import ./survey
 
 // Presses s on a square, and returns the question's sentences.
 fn Player.ask_at(edit self, name: Str) -> Text {
@@ -99,4 +105,36 @@ test "the advice is the same over any guess, season or map, and backing out chan
   }
 
   expect player.app.inquiry.surveys_left() == 3 and player.app.notebook.landing_count() == 2
+}
+
+test "the advice is the same whichever history is true, and has just the numbers that follow it" {
+  set_time_limit(120s)
+  dealt = puzzle.deal(each(1, 2, 84, 777))
+  opening = dealt.surveys.map(found => found.place)
+  sources = deduction.all_landings(dealt.valley).filter(source => {
+    survey.fits(spread.weed_today(dealt.valley, source), dealt.surveys)
+  })
+
+  // One square is tried for each way in which a survey can split the histories.
+  outcomes = sources.map(source => spread.weed_today(dealt.valley, source))
+  splits = grid.places.filter(place => dealt.survey_refusal(place) is none).group_by(place => {
+    outcomes.map(one => outcomes.map(other => one.age(place) == other.age(place)))
+  })
+
+  expect splits.size >= 4
+  for _, places in splits {
+    var players =
+      sources.map(source => Player.with_inquiry(Inquiry.new(dealt.valley, source, opening)))
+    for edit player in players { player.jump_to(places[0]) }
+    expect_one_screen(edit players, "s")
+    advice = dialog_text(players[0].press(""))
+
+    var numbers = Set<Text>()
+    for edit player in players {
+      rest = player.press("y").cut_text("That rules out ").1 else panic("it wasn't surveyed")
+      numbers.add(rest.cut(' ').0.replace("0", "none"))
+    }
+
+    expect advice.contains("It will rule out {numbers.keys().sorted().join(" or ")} of the")
+  }
 }

@@ -3,7 +3,7 @@ import ./deduction
 import ./fixtures { landing, square }
 import ./help
 import ./inquiry { Inquiry }
-import ./playing { Player, dialog_text, tile }
+import ./playing { Player, dialog_text, expect_one_screen, tile }
 import ./puzzle
 import ./spread
 import ./survey
@@ -207,11 +207,6 @@ test "the screen is the same whichever fitting history is true" (choices: List<u
   for choice in choices.first_items(60) {
     expect players[0].press(key_for(choice)) == players[1].press(key_for(choice))
   }
-}
-
-fn expect_one_screen(edit players: List<Player>, keys: Str) {
-  expected = players[0].frame_after(keys).runs()
-  for at in 1..players.size { expect players[at].frame_after(keys).runs() == expected }
 }
 
 // Between them, these valleys have landings in every year that fit.
