@@ -29,7 +29,8 @@ pub fn text(page: Page) -> Text {
          brings one back. Press m to map them, and try near the best.
       4. A few histories fit every survey, and the notebook says how many
          you've found. With two or more, d maps where they differ. Spend one
-         of your {inquiry.survey_allowance} surveys there. Tab and c compare any two guesses.
+         of your {inquiry.survey_allowance} surveys there: s first says how many histories it will
+         rule out. Tab and c compare any two guesses.
       5. Report with r. Guesses are free, but you get just one report. It
          wins if it gives every square today its true patch and age.
 

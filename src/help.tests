@@ -109,3 +109,7 @@ test "the notebook's keys are in the briefing, and on the main screen" {
   var player = Player.new()
   expect player.press(each("", "\r\t")).contains("b notebook  m map  d decide")
 }
+
+test "the briefing mentions the advice before a survey" {
+  expect prose(:briefing).contains("s first says how many histories it will rule out")
+}
