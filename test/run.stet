@@ -75,6 +75,9 @@ fn fill_the_notebook() {
     ("m", "Each square you've tried"),
     ("d", "0 histories are yet to be found"),
     ("d", "Today"),
+    ("j", "\nL10 "),
+    ("s", "It will rule out"),
+    ("n", "b notebook"),
     ("r", "You get one report."),
     ("y", "The weed came ashore at D7"),
   ]
@@ -86,7 +89,25 @@ fn fill_the_notebook() {
   if times[times.size / 2] > 100ms { panic("keys are slow with a full notebook") }
 }
 
+// Asks about a survey of V12 in valley 84 again and again, and backs out each time.
+fn ask_and_back_out() {
+  var moves: List<(Text, Text)> = [("", "A purple weed"), ("   jjj" + "l".repeat(9), "\nV12 ")]
+  var questions = List<Size>()
+  for _ in 0..9 {
+    questions.push(moves.size)
+    moves.push(("s", "You have 3 surveys left. It will rule out 3"))
+    moves.push(("n", "b notebook"))  // The question covers these words.
+  }
+
+  moves.push(("\rry", "The weed came ashore"))
+  all_times = play(84, moves)
+  times = questions.map(at => all_times[at]).sorted()
+  Console.print("the question about a survey took {times}")
+  if times[times.size / 2] > 100ms { panic("the question about a survey is slow to open") }
+}
+
 fn main() {
   play_to_a_win()
+  ask_and_back_out()
   fill_the_notebook()
 }
