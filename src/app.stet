@@ -1,5 +1,5 @@
 // The state of the interface, and what the player can do to it.
-part app_notebook, app_secrecy
+part app_advice, app_notebook, app_secrecy
 
 import ./calendar { When }
 import ./deduction
@@ -257,12 +257,14 @@ fn App.toggle_layer(edit self, layer: Layer) {
 
 pub fn App.ask_to_survey(edit self) {
   // The player is offered any survey that the inquiry would allow, or else given its reason.
-  claim identical(@inquiry, old @inquiry)
   claim if @inquiry.survey_refusal(old @cursor) is some(refusal) {
     @notice == old @notice + refusal.message and @dialog == old @dialog
   } else {
     @dialog == some(:confirm(:survey(old @cursor)))
   }
+
+  // Asking changes nothing else, so it costs nothing.
+  claim identical(self, App { ..old self, notice: @notice, dialog: @dialog })
 
   if @inquiry.survey_refusal(@cursor) is some(refusal) { return @notice.add(refusal.message) }
   @dialog = :confirm(:survey(@cursor))

@@ -63,12 +63,47 @@ pub fn fitting(outcomes: [Weed], surveys: [Survey]) -> List<Weed> {
 // How many of these histories a survey of this square would rule out, smallest first. That depends
 // on which is true, so there's more than one number unless they split evenly.
 pub fn ruled_out_counts(open: [Weed], place: Place) -> List<Size> {
+  claim every count: Size {
+    result.has(count) == any supposed in open { count == ruled_out_if(supposed, open, place) }
+  }
+
+  claim result.is_sorted() and result.all_distinct(count => count)
+
   var counts = List<Size>()
-  for supposed in open {
-    counts.push_unique(open.count(other => other.age(place) != supposed.age(place)))
+  for at, supposed in open {
+    invariant every done in open[..at] { counts.has(ruled_out_if(done, open, place)) }
+
+    counts.push_unique(ruled_out_if(supposed, open, place))
   }
 
   counts.sorted()
+}
+
+// How many it rules out if `supposed` is the truth.
+pub fn ruled_out_if(supposed: Weed, open: [Weed], place: Place) -> Size {
+  open.count(other => other.age(place) != supposed.age(place))
+}
+
+// That's just how far the count of histories falls, once such a survey has been added.
+pub proof fn the_count_falls_as_foreseen(
+  valley: Valley,
+  earlier: [Survey],
+  later: [Survey],
+  supposed: Weed,
+  place: Place,
+) {
+  require later == earlier + [Survey { place, age: supposed.age(place) }]
+
+  spec before = histories(valley, earlier)
+  spec after = histories(valley, later)
+  claim after.size == before.size - ruled_out_if(supposed, before, place)
+
+  // Those that agree with the survey are all in `after`, and the other way around, so there are as
+  // many of each.
+  agreeing = before.filter(other => other.age(place) == supposed.age(place))
+  prove every today in after { before.has(today) }
+  pigeonhole(after, today => today, agreeing)
+  pigeonhole(agreeing, today => today, after)
 }
 
 // A survey of a square where two histories differ rules out at least one of them, whatever it
