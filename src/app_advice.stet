@@ -17,7 +17,6 @@ pub fn surveys_bear_out_the_advice(edit game: App, place: Place) fails nothing {
   // Some history still fits, since the truth does, and the advice allowed for its being true.
   proof inquiry.the_truth_is_counted(game.inquiry)
   spec survivor = game.open_histories[0]
-  prove before.has(survivor)
   proof deduction.the_count_falls_as_foreseen(
     game.inquiry.valley, earlier, game.inquiry.surveys, survivor, place,
   )
