@@ -48,6 +48,9 @@ Found 1 of 3 that fit · 3 landings tried
 `m` maps the squares that you've tried, by how many surveys they agree with. Once two rows fit, `d`
 maps how many different answers they give on each square. A survey at a `!` tells them all apart.
 
+Before you spend a survey, `s` says what it's worth: "It will rule out 2 of the 3 histories that
+fit." Where that depends on what it finds, it gives each number that's possible, as in "1 or 2".
+
 ## Running it
 It needs a UTF-8 terminal of at least 80 by 24. It's best in 256 colors, and works with none.
 
@@ -75,6 +78,9 @@ Proved, for calls that finish:
 - The squares that seed can come from are just those that can grow a patch, and whose seed that
   season takes to the cursor. None are given for the river or a wood.
 - The count of histories is up to date, includes the truth, and has each valley that fits just once.
+- The number that a survey rules out, as its message gives it, is one of those worked out for its
+  advice. Each of those is what it would rule out if some history that fits were true. Asking
+  changes nothing but the question or the refusal that's shown.
 - You can win any valley that's dealt, without luck: survey where two fitting histories differ until
   one is left, and report it. This rests on the check below.
 - The notebook gains a landing just when you make it, counts it once, and keeps it until a new
@@ -102,6 +108,8 @@ Only tested:
   hints and refusals. Only a wind's letters and arrow are proved to match its direction.
 - The notebook's page and the marks on its two maps, which are compared with a plain model. Also
   that ties go to the first tried, scrolling, and that keys stay quick with all 576 landings tried.
+- The sentence that gives a survey's advice, that it fits and opens quickly, and that `n` and Esc
+  leave the game as it was.
 - That no mark is the color of its background, in 16 colors or more.
 - What each key does, that only `y` agrees, and that the game waits on a terminal that's too small.
 - That the whole screen is the same whichever fitting history is true, in four valleys, before and
@@ -117,10 +125,11 @@ takes. Nothing checks the rest of its wording.
 | grid, calendar, land, valley | Squares, seasons, terrain and each year's records |
 | spread | The rules that the truth and the guesses share |
 | survey, inquiry | Judging a guess; the hidden truth, the allowance and the report |
-| deduction, puzzle | Which histories fit, and dealing a fair puzzle |
+| deduction, puzzle | Which histories fit, what a survey could rule out, and dealing a fair puzzle |
 | notebook | The landings that were tried, and how they fit |
 | app, scroll | The state of the interface |
 | view, map_view, side_panel, notebook_view, captions, dialogs, help | The screen and its keys |
-| fairness, inquiry_secrecy, app_secrecy, app_notebook | Only proofs: that a valley can be won, that its source stays hidden, and what the notebook promises |
+| fairness, inquiry_secrecy, app_secrecy, app_notebook, app_advice | Only proofs: that a valley can be won, that its source stays hidden, and what the notebook and a survey's advice promise |
 
-test/run.stet plays the built program on a real terminal, to a win and with a full notebook.
+test/run.stet plays the built program on a real terminal, to a win and with a full notebook. It also
+times the question about a survey.
