@@ -61,57 +61,67 @@ It needs a UTF-8 terminal of at least 80 by 24. It's best in 256 colors, and wor
 The game opens with its rules and keys, and `?` brings them back. It saves nothing.
 
 ## How far to trust it
-Proved, for calls that finish:
+The proofs are about the game's rules and state. They don't rule out a crash or a hang. That the
+keys and the screen use those rules rightly is only tested.
+
+Proved of surveys and the report:
 - Every survey gives the age that the true history leaves in its square today.
 - You get three new surveys and no more. One is refused only if it's a repeat, it's in the river or
   a wood, you have none left or you've reported. A refusal costs nothing, and its reason is true.
+- The count of histories is up to date and includes the truth. It has every history that fits, and
+  landings that leave the same valley count once.
+- Asking about a survey costs nothing. From the histories that fit, the game can work out each
+  number that a survey might rule out, and the message after the survey gives one of those. That the
+  question shows those numbers is only tested.
 - You get one report. It wins exactly when it leaves every square as the true history does.
 - Until then you can land a guess on any bank or meadow for free, and report the one on the map,
   even with no surveys left. What you agree to survey or report is what's surveyed or reported.
+- You can win any valley that's dealt, without luck: survey where two fitting histories differ until
+  one is left, and report it. This rests on the dealer's check, below.
+
+Proved of the weed and your guesses:
 - The truth and your guesses run alike. Each is bare until its landing, and then takes every season
   in turn.
 - A patch keeps its age until a high flood tears it from a bank. A new one appears exactly where
   that season's flood, mower, wind or creeping roots take seed from an earlier year's patch to bare
   ground, and never in the river or a wood.
-- A guess that would win agrees with every survey. A verdict rightly says which way a guess is
-  wrong, and one that's given partway through a history is the one that it ends with.
-- The squares that seed can come from are just those that can grow a patch, and whose seed that
-  season takes to the cursor. None are given for the river or a wood.
-- The count of histories is up to date, includes the truth, and has each valley that fits just once.
-- The number that a survey rules out, as its message gives it, is one of those worked out for its
-  advice. Each of those is what it would rule out if some history that fits were true. Asking
-  changes nothing but the question or the refusal that's shown.
-- You can win any valley that's dealt, without luck: survey where two fitting histories differ until
-  one is left, and report it. This rests on the check below.
-- The notebook gains a landing just when you make it, counts it once, and keeps it until a new
-  valley. Nothing is added after the report. Landings share a row just when they leave the same
-  valley, and rows that agree with more surveys come first.
-- The rows that fit, and each tried year's count, go by the surveys as they now stand. `d` only
-  shows while two or more rows fit.
-- You've never found more histories than fit. When you've found them all, one of those rows would
-  win.
-- Using the notebook or its maps costs nothing. Taking up a row leaves the other guess alone, and
-  after the report it changes neither.
-- Until you report, the source affects the moves, refusals, captions, questions, map squares and the
-  notebook and its heading only through the surveys. These proofs list the functions that they
-  cover, so a new one has to be added. They leave out the side panel, the layout, the text of the
-  notebook's rows and the key bindings, and the dealer's choice of puzzle, which can hint at the
-  source (see NOTES.md). The limits in package.stet keep the code that draws from calling for a
-  survey or a report itself.
+- A guess that would win agrees with every survey. A verdict, such as "too old", rightly says which
+  way a guess is wrong. Once it's given, stepping on through the seasons never changes it.
+- "Seed can come here from" has every square where a patch could seed the cursor's square that
+  season, and no other.
+
+Proved of the notebook:
+- It has every landing that you've made in this valley, once, and no other. Nothing is added after
+  the report. Landings share a row exactly when they leave the same valley.
+- "Found 2 of 3" counts the rows that fit the surveys as they now stand. You've never found more
+  than fit, and when you've found them all, one of those rows would win.
+- Rows that agree with more surveys come first, and each tried year's count of them is right. That
+  the order and these counts take in your newest surveys is only tested.
+- `d` only shows while two or more rows fit.
+- Using the notebook or its maps costs nothing. Making a row your guess leaves the other guess
+  alone, and after the report it changes neither.
+
+Proved of the hidden source:
+- Until you report, your moves, the refusals, the questions, the map, the lines below it and the
+  notebook's heading tell you nothing about the source that the surveys don't.
+- That leaves out the side panel, the text of the notebook's rows, the keys, and the code that puts
+  the screen and its dialogs together. Any new move or caption has to be added to the proofs.
+- It also leaves out how a puzzle is chosen, which can hint at the source (see NOTES.md).
 
 Checked each time a valley is dealt: the opening surveys leave three or four histories. If they
 don't, the dealer tries again.
 
 Only tested:
 - That dealing finishes, and that the mower never cuts a square twice.
-- That the screen shows these answers faithfully: the records, the map, and the words for verdicts,
-  hints and refusals. Only a wind's letters and arrow are proved to match its direction.
+- That the screen shows the proved answers faithfully: the records, the map, and the words for
+  verdicts, hints and refusals. Only a wind's letters and arrow are proved to match its direction.
 - The notebook's page and the marks on its two maps, which are compared with a plain model. Also
   that ties go to the first tried, scrolling, and that keys stay quick with all 576 landings tried.
-- The sentence that gives a survey's advice, that it fits and opens quickly, and that `n` and Esc
-  leave the game as it was.
+- That the question about a survey fits and opens quickly, and that backing out by `n` or Esc leaves
+  the game as it was.
 - That no mark is the color of its background, in 16 colors or more.
-- What each key does, that only `y` agrees, and that the game waits on a terminal that's too small.
+- What each key does, including picking a square and a year. Also that only `y` agrees, and that the
+  game waits on a terminal that's too small.
 - That the whole screen is the same whichever fitting history is true, in four valleys, before and
   after new surveys.
 
