@@ -34,3 +34,31 @@ program. README.md now says that the proofs leave them out.
 - The notebook's order, and the counts below the `m` map, went by the six opening surveys alone.
 - The question about a survey left one fitting history out of its numbers.
 - `[` couldn't reach 2019, so a valley that needs that year couldn't be won.
+
+## 2027-01-08, at 0709159
+No bug found. This review looked where the one above didn't, whose two questions still stand.
+
+### What was tried
+Apart from the first item, all of it was on the built program, through a terminal.
+- Dealt valleys 1 to 21,000 from a scratch caller, since dealing isn't proved to finish. The slowest
+  took 54 ms, and no two puzzles were the same.
+- Reported each of the 48 fitting landings in seven odd valleys among those. In 73, 2294 and 20550,
+  ten or more landings fit, and the four that share the truth's row all win, across two years. In
+  355, 2222, 3709 and 14346, one square fits in two years that leave different valleys.
+- Stepped through 25 histories, and compared 2,399 "Seed can come here from" lines, and the `*` and
+  `+` marks, with the patches that really appeared.
+- Paged through six notebooks with all 576 landings and all nine surveys. The rows were in order,
+  and their names and "and 18 more" counts added up to 576.
+- Ctrl-Z, `bg`, a resize and `fg` with a question open, and Ctrl-Z with no shell. SIGHUP, SIGINT,
+  SIGQUIT and SIGTERM while playing, asking and dealing. Closing the terminal during a playback.
+- Other terminals' arrow, keypad and function keys, modified keys, mouse, focus and color reports,
+  Esc with another key close behind it, and TERM as linux, vt100, dumb and empty.
+- Playback with a key held, and after a pause, the notebook, a small terminal or SIGSTOP.
+- 300 new valleys in one sitting, which stayed under 6 MB. An idle game used no CPU.
+
+### Seen, but not bugs
+- The landing's `@` covers a `*`. In valley 8101, land M9 in 2020, step once and go to Q10. The line
+  below names M9 and M12, but only M12 has the mark.
+- A history goes on playing behind the help, though it waits for the notebook.
+- If a slow link delivers an arrow's Esc over 50 ms before its `[A`, the game reads `[`, and moves
+  the guess back a year. `]` puts it right. That wait is the terminal library's.
