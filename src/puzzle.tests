@@ -43,3 +43,54 @@ test "the same number deals the same puzzle, and another number a different one"
 test "the strategy that's proved to win runs to its end" {
   expect careful_play_wins(each(10, 777, 2_147_483_648))
 }
+
+// The landings that agree with every survey.
+fn fitting_landings(dealt: Inquiry) -> List<Landing> {
+  deduction.all_landings(dealt.valley).filter(source => {
+    survey.fits(spread.weed_today(dealt.valley, source), dealt.surveys)
+  })
+}
+
+table goes_with(first_age: Int, year: Int) -> Bool {
+  5 | 2019        => true
+  4 | 2019..=2020 => true
+  3 | 2020..=2022 => true
+  _ | _           => false
+}
+
+test "each history that's counted has a true one's size, and a year that suits the first survey" {
+  dealt = deal(each(12, 19, 75, 84))
+  first_age = dealt.surveys[0].age else panic("the first survey is of an old patch")
+  histories = fitting_landings(dealt).group_by(source => spread.weed_today(dealt.valley, source))
+  expect 3 <= histories.size <= 4
+  for today, sources in histories {
+    expect 150 <= today.patch_count() <= 255
+    expect sources.any(source => goes_with(first_age, source.year))
+  }
+}
+
+fn names(landings: [Landing]) -> Text { landings.map(landing => landing.short_name()).join(", ") }
+
+// A valley's number can be passed to a friend. In valley 35, B5 in 2022 has exactly 150 patches.
+test "a valley that gives nothing away keeps its puzzle" {
+  (number, surveys, fitting, winning) = each(
+    (777, "N6 3, P2 2, H7 1, V11 1, G3 -, A12 -", "N8 2021, M9 2021, P12 2020", "N8 2021"),
+    (35, "B4 3, G10 2, H16 1, C10 1, U5 -, Q6 -", "B5 2022, C5 2021, B6 2021", "B6 2021"),
+    (
+      29,
+      "E13 3, M7 2, N12 2, U13 0, W1 -, A5 -",
+      "E10 2020, J12 2021, E13 2020, J13 2021",
+      "E10 2020, E13 2020",
+    ),
+  )
+
+  dealt = deal(u32(number))
+  found = dealt.surveys.map(one => "{one.place.name()} {one.age.map(age => "{age}") else "-"}")
+  expect found.join(", ") == surveys and names(fitting_landings(dealt)) == fitting
+  expect names(fitting_landings(dealt).filter(guess => wins(dealt, guess))) == winning
+}
+
+fn wins(take search: Inquiry, guess: Landing) -> Bool {
+  search.file_report(guess) catch _ { panic("the report was refused") }
+  search.report?.is_win == true
+}
