@@ -24,29 +24,50 @@ const most_patches = 255
 // A valley that has no puzzle in this many tries is dropped for the next one.
 const tries_per_valley = 200
 
+// All that a player can tell about the true landing from how valleys are dealt.
+spec fn suits_the_dealer(valley: Valley, source: Landing, surveys: [Survey]) -> Bool {
+  150 <= spread.weed_today(valley, source).patch_count() <= 255 and match surveys.first()?.age {
+    some(5) => source.year == 2019
+    some(4) => 2019 <= source.year <= 2020
+    some(3) => 2020 <= source.year <= 2022
+    else => false
+  }
+}
+
 pub fn deal(number: ValleyNumber) -> Inquiry {
   // The opening surveys leave more than one history, but no more than the player can tell apart.
   claim 2 <= deduction.histories(result.valley, result.surveys).size <= result.surveys_left() + 1
   claim result.surveys_left() == 3 and result.report is none
 
+  // Knowing how valleys are dealt rules out none of them.
+  claim every today in deduction.histories(result.valley, result.surveys) {
+    any source in deduction.all_landings(result.valley) {
+      spread.weed_today(result.valley, source) == today
+        and suits_the_dealer(result.valley, source, result.surveys)
+    }
+  }
+
   var rng = random.new(number)
   loop {
     drawn = valley.generate(edit rng)
+    landings = deduction.all_landings(drawn)
     outcomes = deduction.all_outcomes(drawn)
     for _ in 0..tries_per_valley {
-      proposal = propose(drawn, edit rng) else continue
+      source = rng.choice(landings) else panic("a river has banks")
+      proposal = propose(drawn, source, edit rng) else continue
       histories = deduction.fitting(outcomes, proposal.surveys).size
       if fewest_histories <= histories <= most_histories { return proposal }
     }
   }
 }
 
-fn propose(valley: Valley, edit rng: random.Rng) -> Inquiry? {
+fn propose(valley: Valley, source: Landing, edit rng: random.Rng) -> Inquiry? {
+  proved require valley.land.terrain(source.place).is_floodplain
+
   claim if result is some(proposal) {
     proposal.valley == valley and proposal.surveys_left() == 3 and proposal.report is none
   }
 
-  source = rng.choice(deduction.all_landings(valley)) else panic("a river has banks")
   today = spread.weed_today(valley, source)
   if not fewest_patches <= today.patch_count() <= most_patches { return none }
 

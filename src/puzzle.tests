@@ -69,6 +69,31 @@ test "each history that's counted has a true one's size, and a year that suits t
   }
 }
 
+// This asks the dealer itself, so it also sees a hint that nobody has written down. Each try has
+// at least one chance in eight of drawing the same ages.
+fn could_be_proposed(dealt: Inquiry, source: Landing) -> Bool {
+  var rng = random.new(0)
+  for _ in 0..200 {
+    proposal = propose(dealt.valley, source, edit rng) else continue
+    if proposal.surveys.map(found => found.age) == dealt.surveys.map(found => found.age) {
+      return true
+    }
+  }
+
+  false
+}
+
+test "the dealer could have picked any history that's counted, and shown the same ages" (
+  number: ValleyNumber,
+) {
+  set_time_limit(120s)
+  dealt = deal(number)
+  histories = fitting_landings(dealt).group_by(source => spread.weed_today(dealt.valley, source))
+  for _, sources in histories {
+    expect sources.any(source => could_be_proposed(dealt, source))
+  }
+}
+
 fn names(landings: [Landing]) -> Text { landings.map(landing => landing.short_name()).join(", ") }
 
 // A valley's number can be passed to a friend. In valley 35, B5 in 2022 has exactly 150 patches.
