@@ -44,9 +44,9 @@ test "a report of the right square in the wrong year isn't called the wrong plac
   expect not lost.contains("wrong place")
 }
 
-// In valley 2, a flood lets a second landing win.
+// In valley 29, a flood lets a second landing win.
 test "whatever is reported, the ending says truly how it went" {
-  (number, source) = each((1, landing("T7", 2020)), (2, landing("D7", 2021)))
+  (number, source) = each((1, landing("T7", 2020)), (29, landing("E10", 2020)))
   dealt = puzzle.deal(u32(number))
   truth = weed_today(dealt.valley, source)
   for reported in deduction.all_landings(dealt.valley) {

@@ -25,9 +25,12 @@ test "a landing that's refused, or a year with no guess, isn't noted" {
 }
 
 test "landings that leave the same valley share a row, and ties go to the first tried" {
-  var player = Player.new(valley: 2)
-  for name in ["D7", "B3", "D4", "D7"] { player.guess(landing(name, 2021)) }
-  expect noted(player) == ["D7 in 2021, D4 in 2021", "B3 in 2021"]
+  var player = Player.new(valley: 29)
+  for (name, keys) in [("E13", "\r\t"), ("J12", "]\r\t"), ("E10", "\r"), ("E13", "\r")] {
+    _ = player.press_at(name, keys)
+  }
+
+  expect noted(player) == ["E13 in 2020, E10 in 2020", "J12 in 2021"]
   expect player.app.notebook.landing_count() == 3
   expect player.app.notebook.fitting(player.app.inquiry.surveys).size == 2
 }

@@ -88,10 +88,10 @@ test "d is refused until two rows fit, and the map stays as it was" {
 }
 
 test "two landings that leave one valley aren't enough for d" {
-  var player = Player.new(valley: 2)
-  for name in ["D7", "D4"] { player.guess(landing(name, 2021)) }
+  var player = Player.new(valley: 29)
+  for name in ["E13", "E10"] { player.guess(landing(name, 2020)) }
   expect player.press("d").contains("You've found 1 of 3.")
-  expect tally(player.press_at("B3", "\rd")) == "70×2!"
+  expect tally(player.press_at("J12", "\t]\rd")) == "31×2!"
 }
 
 test "d counts the answers of the rows that fit, and follows each find and survey" {
@@ -170,7 +170,7 @@ test "the answers of four histories fit below the map" {
 
 test "with every landing tried, the last row can be reached and d still counts" {
   set_time_limit(120s)
-  var player = Player.new(valley: 2)
+  var player = Player.new(valley: 29)
   for tried in deduction.all_landings(player.app.inquiry.valley) { player.guess(tried) }
 
   var screen = player.press("b")
@@ -186,7 +186,7 @@ test "with every landing tried, the last row can be reached and d still counts" 
   expect notebook_lines(screen)[20].starts_with(">")
   [dying] =
     seen.keys().filter(line => line.contains("more")) else panic("one row has too many to name")
-  expect dying.contains("S4 2019") and dying.count(" 20") == 5 and dying.ends_with("and 13 more")
-  expect tally(player.press("bd")) == "60×2 12×3!"
+  expect dying.contains("T5 2020") and dying.count(" 20") == 5 and dying.ends_with("and 15 more")
+  expect tally(player.press("bd")) == "141×2 4×3!"
   expect marks(player.press("m")).size == 144 - 3  // Surveys cover three of the squares.
 }

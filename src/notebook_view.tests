@@ -38,22 +38,22 @@ test "an empty notebook says how to add to it" {
 }
 
 test "a row names the other landings that leave its valley" {
-  var player = Player.new(valley: 2)
-  _ = player.press_at("D7", "]\r")
-  screen = player.press_at("D4", "\rb")
+  var player = Player.new(valley: 29)
+  _ = player.press_at("E13", "\r")
+  screen = player.press_at("E10", "\rb")
   expect screen.contains("Found 1 of 3 that fit · 2 landings tried")
-  expect rows_on(screen) == ["> D7 2021   ✓✓✓✓✓✓ (6)  also D4 2021"]
+  expect rows_on(screen) == ["> E13 2020  ✓✓✓✓✓✓ (6)  also E10 2020"]
 
   _ = player.press("b")
-  expect rows_on(player.press_at("B3", "\rb"))[1..] == ["  B3 2021   ✓✓✓✓✓✓ (6)"]
+  expect rows_on(player.press_at("J12", "\t]\rb"))[1..] == ["  J12 2021  ✓✓✓✓✓✓ (6)"]
 }
 
 test "a row names others while there's room, and counts the rest" {
-  dealt = puzzle.deal(2)
+  dealt = puzzle.deal(29)
   dying = deduction.all_landings(dealt.valley)
     .filter(tried => { spread.weed_today(dealt.valley, tried) == spread.no_weed })
 
-  expect dying.size == 18
+  expect dying.size == 20
   var book = Notebook.new(dealt.valley)
   for at, tried in dying {
     book.note(tried)
@@ -126,10 +126,10 @@ test "Enter makes the selected row the guess, today, and leaves the other guess"
 }
 
 test "Enter takes the landing that the row is named for, even into an empty guess" {
-  var player = Player.new(valley: 2)
-  for name in ["D7", "D4"] { player.guess(landing(name, 2021)) }
+  var player = Player.new(valley: 29)
+  for name in ["E13", "E10"] { player.guess(landing(name, 2020)) }
   screen = player.press("\t[b\r")
-  expect screen.contains("Guess B: D7 in 2021") and screen.contains("Tab Guess A (D4 2021)")
+  expect screen.contains("Guess B: E13 in 2020") and screen.contains("Tab Guess A (E10 2020)")
 }
 
 test "after the report the notebook can be read, but Enter is refused as a landing is" {

@@ -48,39 +48,39 @@ test "a survey that rules out nothing can still be made, and costs one" {
   expect player.press_at("A4", "s").contains("no surveys left") and player.app.dialog is none
 }
 
-// Four landings fit valley 2, but D4 and D7 in 2021 leave the same valley.
+// Four landings fit valley 29, but E10 and E13 in 2020 leave the same valley.
 test "the advice counts landings that leave the same valley once" {
-  var player = Player.new(valley: 2)
-  expect player.ask_at("A4").ends_with("It will rule out 2 of the 3 histories that fit.")
+  var player = Player.new(valley: 29)
+  expect player.ask_at("E3").ends_with("It will rule out 2 of the 3 histories that fit.")
 }
 
 test "the advice goes by the surveys as they now stand, and not by the notebook" {
-  var player = Player.new(valley: 84)
-  untried = player.ask_at("V12")
+  var player = Player.new(valley: 38)
+  untried = player.ask_at("E4")
   expect untried == "You have 3 surveys left. It will rule out 3 of the 4 histories that fit."
 
   _ = player.press("\x1b")
-  for (name, year) in [("S9", 2019), ("S10", 2019), ("T13", 2019), ("O13", 2020)] {
+  for (name, year) in [("E4", 2021), ("B5", 2021), ("C5", 2022), ("A10", 2020)] {
     player.guess(landing(name, year))
   }
 
   mapped = player.press("d")
-  expect tally(mapped) == "74×2 28×3 2×4!"
-  expect tile(mapped, "V12") == "4!" and tile(mapped, "V16") == "4!"
-  expect player.ask_at("V12") == untried and player.press("\x1b") == mapped
+  expect tally(mapped) == "105×2 53×3 2×4!"
+  expect tile(mapped, "E4") == "4!" and tile(mapped, "I11") == "4!"
+  expect player.ask_at("E4") == untried and player.press("\x1b") == mapped
 
-  expect player.ask_at("M12").ends_with("It will rule out 2 of the 4 histories that fit.")
-  expect player.press("y").contains("Survey of M12: 3 years. That rules out 2 histories.")
-  expect player.ask_at("V12")
+  expect player.ask_at("G1").ends_with("It will rule out 2 of the 4 histories that fit.")
+  expect player.press("y").contains("Survey of G1: 1 year. That rules out 2 histories.")
+  expect player.ask_at("E4")
     == "You have 2 surveys left. It will rule out 1 of the 2 histories that fit."
 }
 
-// The histories split 2 and 1 at X6, 3 and 1 at I1, and 2, 1 and 1 at S2.
+// The histories split 2 and 1 at X6, 3 and 1 at F1, and 2, 1 and 1 at H1.
 test "where the number depends on what's found, the advice gives each that's possible" {
   (valley, name, how_many) = each(
     (777, "X6", "1 or 2 of the 3"),
-    (84, "I1", "1 or 3 of the 4"),
-    (84, "S2", "2 or 3 of the 4"),
+    (38, "F1", "1 or 3 of the 4"),
+    (38, "H1", "2 or 3 of the 4"),
   )
 
   var player = Player.new(valley: u32(valley))
@@ -109,7 +109,7 @@ test "the advice is the same over any guess, season or map, and backing out chan
 
 test "the advice is the same whichever history is true, and has just the numbers that follow it" {
   set_time_limit(120s)
-  dealt = puzzle.deal(each(1, 2, 84, 777))
+  dealt = puzzle.deal(each(1, 29, 38, 777))
   opening = dealt.surveys.map(found => found.place)
   sources = deduction.all_landings(dealt.valley).filter(source => {
     survey.fits(spread.weed_today(dealt.valley, source), dealt.surveys)

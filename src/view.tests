@@ -167,10 +167,10 @@ test "a guess that only fits the surveys loses, and can be compared with the tru
 }
 
 test "a different landing that reproduces the valley wins" {
-  var player = Player.new(valley: 2)
-  won = player.press_at("D4", "]\rry")
+  var player = Player.new(valley: 29)
+  won = player.press_at("E13", "\rry")
   expect won.contains("You found the source")
-  expect dialog_text(won).contains("ashore at D7 in 2021. A flood washed away the difference")
+  expect dialog_text(won).contains("ashore at E10 in 2020. A flood washed away the difference")
 }
 
 test "there's nothing to report without a guess" {
@@ -212,7 +212,7 @@ test "the screen is the same whichever fitting history is true" (choices: List<u
 // Between them, these valleys have landings in every year that fit.
 test "new surveys give away only what they find, in words or in colors" {
   set_time_limit(120s)
-  dealt = puzzle.deal(each(1, 2, 3, 4))
+  dealt = puzzle.deal(each(1, 3, 29, 115))
   sources = deduction.all_landings(dealt.valley).filter(source => {
     survey.fits(spread.weed_today(dealt.valley, source), dealt.surveys)
   })

@@ -55,7 +55,7 @@ fn play_to_a_win() {
   ])
 }
 
-// Tries every square of valley 2 in every year, a few keys at a time so that no wait is long, and
+// Tries every square of valley 29 in every year, a few keys at a time so that no wait is long, and
 // then times single keys.
 fn fill_the_notebook() {
   var moves: List<(Text, Text)> = [("", "A purple weed"), ("   [" + "k".repeat(8), "M1 ")]
@@ -75,23 +75,23 @@ fn fill_the_notebook() {
     ("m", "Each square you've tried"),
     ("d", "0 histories are yet to be found"),
     ("d", "Today"),
-    ("j", "\nL10 "),
+    ("j", "\nE14 "),
     ("s", "It will rule out"),
     ("n", "b notebook"),
     ("r", "You get one report."),
-    ("y", "The weed came ashore at D7"),
+    ("y", "The weed came ashore at E10"),
   ]
 
-  times = play(2, moves + timed)[moves.size..].sorted()
+  times = play(29, moves + timed)[moves.size..].sorted()
   Console.print("with a full notebook, keys took {times}")
 
   // The middle time is used, so that one stall of a busy machine doesn't count.
   if times[times.size / 2] > 100ms { panic("keys are slow with a full notebook") }
 }
 
-// Asks about a survey of V12 in valley 84 again and again, and backs out each time.
+// Asks about a survey of E4 in valley 38 again and again, and backs out each time.
 fn ask_and_back_out() {
-  var moves: List<(Text, Text)> = [("", "A purple weed"), ("   jjj" + "l".repeat(9), "\nV12 ")]
+  var moves: List<(Text, Text)> = [("", "A purple weed"), ("   kkkkk" + "h".repeat(8), "\nE4 ")]
   var questions = List<Size>()
   for _ in 0..9 {
     questions.push(moves.size)
@@ -100,7 +100,7 @@ fn ask_and_back_out() {
   }
 
   moves.push(("\rry", "The weed came ashore"))
-  all_times = play(84, moves)
+  all_times = play(38, moves)
   times = questions.map(at => all_times[at]).sorted()
   Console.print("the question about a survey took {times}")
   if times[times.size / 2] > 100ms { panic("the question about a survey is slow to open") }
