@@ -25,18 +25,18 @@ question gives each number that's possible. Every case that the owner gave has o
     the title bar could.
 11. What the question tells me about a survey is never contradicted by the message that follows it.
 12. Asking about a survey and then backing out costs me nothing, however often I do it.
+13. Knowing how valleys are dealt never lets me rule out a history that the title bar counts. Each
+    could have been dealt as the truth, with the same six surveys.
 
 ## Other rules
 The game's help (src/help.stet) gives the rules of spread and the keys.
 - Ages count. A report wins when every square has the same patch, of the same age, or is equally bare.
 - Another landing than the true one can win, since a high flood can erase the difference between two.
 - There's one report. Trying guesses is free.
-- The way that valleys are dealt may hint at the source, which is a known limit of rule 7. The first
-  survey is of a patch that's two or three years younger than the landing, or else three years old,
-  to keep the trail short. And the true valley always has 150 to 255 patches, though the title bar
-  counts histories of any size. A player who knows both can drop a history that fits in 2,035 of
-  valleys 1 to 5,000, and needs no survey at all in 368, such as valley 12. Passing over such
-  puzzles would change about two in five of the numbered valleys, which have to stay the same.
+- A valley opens, with no wait that a player would notice, on six surveys that three or four
+  histories fit. Each of those, like the truth, has 150 to 255 patches, and at least one landing
+  whose year goes with the first survey: 2019 for 5 years, 2019 or 2020 for 4, and 2020 to 2022
+  for 3.
 - The weed lands in the winter that closes a year from 2019 to 2022, on a bank or a meadow. Today is
   the last day of 2026.
 - In every season, a digit on the map is the age that the patch will have today if it lasts, so that

@@ -106,13 +106,16 @@ Proved of the hidden source:
   notebook's heading tell you nothing about the source that the surveys don't.
 - That leaves out the side panel, the text of the notebook's rows, the keys, and the code that puts
   the screen and its dialogs together. Any new move or caption has to be added to the proofs.
-- It also leaves out how a puzzle is chosen, which can hint at the source (see NOTES.md).
 
-Checked each time a valley is dealt: the opening surveys leave three or four histories. If they
-don't, the dealer tries again.
+Checked each time a valley is dealt: the opening surveys leave three or four histories, and each has
+150 to 255 patches and a landing whose year goes with the first survey, as the truth does. If not,
+the dealer tries again. So knowing how valleys are dealt rules none of them out. They needn't be
+equally likely, though, and someone who runs the dealer on a valley's number can find its source.
 
 Only tested:
 - That dealing finishes, and that the mower never cuts a square twice.
+- That size and year are all that the dealer asks of the truth, so that it could have picked any
+  history that's counted.
 - That the screen shows the proved answers faithfully: the records, the map, and the words for
   verdicts, hints and refusals. Only a wind's letters and arrow are proved to match its direction.
 - The notebook's page and the marks on its two maps, which are compared with a plain model. Also

@@ -21,6 +21,10 @@ const most_histories = inquiry.survey_allowance + 1
 const fewest_patches = 150
 const most_patches = 255
 
+// How many years younger than the landing the first survey's patch is meant to be.
+const shortest_trail = 2
+const longest_trail = 3
+
 // A valley that has no puzzle in this many tries is dropped for the next one.
 const tries_per_valley = 200
 
@@ -55,11 +59,30 @@ pub fn deal(number: ValleyNumber) -> Inquiry {
     for _ in 0..tries_per_valley {
       source = rng.choice(landings) else panic("a river has banks")
       proposal = propose(drawn, source, edit rng) else continue
-      histories = deduction.fitting(outcomes, proposal.surveys).size
-      if fewest_histories <= histories <= most_histories { return proposal }
+      histories = deduction.fitting(outcomes, proposal.surveys)
+      if fewest_histories <= histories.size <= most_histories
+          and histories.all(today => could_be_true(today, landings, outcomes, proposal.surveys)) {
+        return proposal
+      }
     }
   }
 }
+
+// Whether `propose` could have given these surveys for one of the landings that leave this valley
+// today. Anything new that it asks of the truth has to be asked here too, or it's a hint.
+fn could_be_true(today: Weed, landings: [Landing], outcomes: [Weed], surveys: [Survey]) -> Bool {
+  if not is_well_spread(today) { return false }
+  for at, source in landings {
+    if outcomes[at] != today { continue }
+    for trail in shortest_trail..=longest_trail {
+      if surveys[0].age == oldest_age_shown(source, trail) { return true }
+    }
+  }
+
+  false
+}
+
+fn is_well_spread(today: Weed) -> Bool { fewest_patches <= today.patch_count() <= most_patches }
 
 fn propose(valley: Valley, source: Landing, edit rng: random.Rng) -> Inquiry? {
   proved require valley.land.terrain(source.place).is_floodplain
@@ -69,21 +92,25 @@ fn propose(valley: Valley, source: Landing, edit rng: random.Rng) -> Inquiry? {
   }
 
   today = spread.weed_today(valley, source)
-  if not fewest_patches <= today.patch_count() <= most_patches { return none }
+  if not is_well_spread(today) { return none }
 
   Inquiry.new(valley, source, try opening_squares(valley, source, today, edit rng))
 }
 
 // The oldest patch that's shown is at least three years old, and at most three years younger than
-// the landing, which gives the player a short trail to follow back. The rest are younger or bare,
-// and test what she finds.
+// the landing, which gives the player a short trail to follow back.
+fn oldest_age_shown(source: Landing, trail: Int) -> Int {
+  max(calendar.age_today(source.year) - trail, 3)
+}
+
+// The first survey is of that patch. The rest are younger or bare, and test what she finds.
 fn opening_squares(
   valley: Valley,
   source: Landing,
   today: Weed,
   edit rng: random.Rng,
 ) -> List<Place>? {
-  old_age = max(calendar.age_today(source.year) - rng.between(2, 3), 3)
+  old_age = oldest_age_shown(source, rng.between(shortest_trail, longest_trail))
   wanted_ages: List<Int?> = [old_age, old_age - 1, rng.between(1, 2), rng.below(2), none, none]
 
   var chosen = List<Place>()

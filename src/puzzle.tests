@@ -97,6 +97,7 @@ test "the dealer could have picked any history that's counted, and shown the sam
 fn names(landings: [Landing]) -> Text { landings.map(landing => landing.short_name()).join(", ") }
 
 // A valley's number can be passed to a friend. In valley 35, B5 in 2022 has exactly 150 patches.
+// In 274, B7 and B10 in 2019 don't suit the first survey, but F7 in 2020 leaves the same valley.
 test "a valley that gives nothing away keeps its puzzle" {
   (number, surveys, fitting, winning) = each(
     (777, "N6 3, P2 2, H7 1, V11 1, G3 -, A12 -", "N8 2021, M9 2021, P12 2020", "N8 2021"),
@@ -106,6 +107,12 @@ test "a valley that gives nothing away keeps its puzzle" {
       "E13 3, M7 2, N12 2, U13 0, W1 -, A5 -",
       "E10 2020, J12 2021, E13 2020, J13 2021",
       "E10 2020, E13 2020",
+    ),
+    (
+      274,
+      "J9 3, N9 2, D6 1, N1 0, E2 -, A12 -",
+      "I5 2021, B7 2019, F7 2020, I8 2021, B10 2019, F10 2020",
+      "I8 2021",
     ),
   )
 
