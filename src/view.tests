@@ -209,6 +209,39 @@ test "the screen is the same whichever fitting history is true" (choices: List<u
   }
 }
 
+// A survey of W1 would tell valley 777's three histories apart, so any peek at it shows.
+test "no map or box shows what a survey at the cursor would find" {
+  set_time_limit(120s)
+  dealt = puzzle.deal(777)
+  opening = dealt.surveys.map(found => found.place)
+  sources = [landing("N8", 2021), landing("M9", 2021), landing("P12", 2020)]
+  var players =
+    sources.map(source => Player.with_inquiry(Inquiry.new(dealt.valley, source, opening)))
+  for edit player in players {
+    for source in sources {
+      player.app.switch_guess()
+      player.guess(source)
+    }
+
+    player.jump_to(square("W1"))
+  }
+
+  (map_key, layer) =
+    each(("t", app.Layer.guess), (",", :guess), ("c", :comparison), ("m", :tried), ("d", :decision))
+  expect_one_screen(edit players, map_key)
+
+  // The question about a report comes last, since it ends the map.
+  for box in [["s"], ["n"], ["q"], ["b", "j"], ["?", " ", " "], ["r"]] {
+    expect players[0].app.layer == layer
+    for key in box { expect_one_screen(edit players, key) }
+    expect players[0].app.dialog is not none
+    expect_one_screen(edit players, "\x1b")
+  }
+
+  for edit player in players { player.session.resize((79, 24)) }
+  expect_one_screen(edit players, "")
+}
+
 // Between them, these valleys have landings in every year that fit.
 test "new surveys give away only what they find, in words or in colors" {
   set_time_limit(120s)
