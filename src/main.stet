@@ -10,6 +10,9 @@ import ./app { App }
 import ./puzzle { ValleyNumber }
 import ./view
 
+// The claims of `view.show` cover the whole screen, since nothing else draws on it.
+claim never uses ui.View except [view.show, ui.run, ui.quit]
+
 // Where the Weed Came Ashore: work out where and when an invasive plant reached the valley.
 data Options {
   valley: ValleyNumber?,  // the number of the valley to play, or else a random one

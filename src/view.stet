@@ -6,6 +6,7 @@ import ./calendar
 import ./captions
 import ./dialogs
 import ./grid { Direction }
+import ./inquiry { Inquiry }
 import ./map_view
 import ./scroll { Scroll }
 import ./side_panel
@@ -22,6 +23,13 @@ const cursor_keys: List<(tui.Key, Char, Direction)> = [
 ]
 
 pub fn show(edit app: App) {
+  // No part of the screen can try out a survey or a report on a copy of the game, by any route.
+  claim never uses Inquiry.survey
+  claim never uses Inquiry.file_report
+
+  // Nor can it make an inquiry of its own, to compare with the real one.
+  claim never uses Inquiry.new
+
   ui.with_size((columns, rows) => {
     if columns < screen_columns or rows < screen_rows {
       // The game waits, so that no key can spend anything unseen.
