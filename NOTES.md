@@ -17,7 +17,8 @@ question gives each number that's possible. Every case that the owner gave has o
    removes it.
 6. Every valley can be won without luck: the surveys that I have are enough to tell apart the
    histories that fit.
-7. The screen gives nothing away about the truth, beyond the surveys, until I've reported.
+7. The screen gives nothing away about the truth, beyond the surveys, until I've reported. No part
+   of it, with any map or box showing, can try a survey or a report on a copy of the game.
 8. The notebook has every landing that I've tried and no other, judged by the surveys as they now
    stand.
 9. When it says that I've found all that fit, one of those rows would win.

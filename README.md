@@ -106,6 +106,8 @@ Proved of the hidden source:
   notebook's heading tell you nothing about the source that the surveys don't.
 - That leaves out the side panel, the text of the notebook's rows, the keys, and the code that puts
   the screen and its dialogs together. Any new move or caption has to be added to the proofs.
+- No code that draws the screen or reads its keys can make a survey or a report, even on a copy of
+  the game. It can only say what you agreed to. The compiler checks this, for new code too.
 
 Checked each time a valley is dealt: the opening surveys leave three or four histories, and each has
 150 to 255 patches and a landing whose year goes with the first survey, as the truth does. If not,
@@ -126,7 +128,8 @@ Only tested:
 - What each key does, including picking a square and a year. Also that only `y` agrees, and that the
   game waits on a terminal that's too small.
 - That the whole screen is the same whichever fitting history is true, in four valleys, before and
-  after new surveys.
+  after new surveys. In a fifth, that's so of every map and box, with the cursor on a square that
+  would tell them apart.
 
 The rules of spread are also tested against worked examples and a separate plain model. The help's
 rules are quoted beside examples of them, and its list of keys is compared with those that the game
@@ -142,6 +145,7 @@ takes. Nothing checks the rest of its wording.
 | notebook | The landings that were tried, and how they fit |
 | app, scroll | The state of the interface |
 | view, map_view, side_panel, notebook_view, captions, dialogs, help | The screen and its keys |
+| turn | Runs the screen, and then carries out what the player agreed to |
 | fairness, inquiry_secrecy, app_secrecy, app_notebook, app_advice | Only proofs: that a valley can be won, that its source stays hidden, and what the notebook and a survey's advice promise |
 
 test/run.stet plays the built program on a real terminal, to a win and with a full notebook. It also

@@ -53,6 +53,8 @@ pub type App {
   // A message for the player, which lasts until her next key.
   pub notice: Text = "",
   pub dialog: Dialog? = none,
+  // What the player has just agreed to. It's carried out as soon as the screen's code has returned.
+  pub agreed: Action? = none,
   pub readonly has_quit: Bool = false,
 }
   // The histories that the title bar counts are never out of date.
@@ -286,7 +288,7 @@ pub fn App.ask_to_report(edit self) {
 
 // Once the report is in, there's nothing to lose by leaving.
 pub fn App.ask_to_leave(edit self, action: Action) {
-  if @inquiry.report is none { @dialog = :confirm(action) } else { @carry_out(action) }
+  if @inquiry.report is none { @dialog = :confirm(action) } else { @agreed = action }
 }
 
 pub fn App.carry_out(edit self, action: Action) {

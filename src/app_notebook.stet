@@ -2,11 +2,8 @@
 part of app
 
 // No move costs anything or loses a landing. One that adds a landing has just made it the guess,
-// before the report. Once that's in, leaving goes straight to `carry_out`, which has its own
-// claims.
+// before the report.
 pub fn moves_note_only_guesses(edit game: App, move: Move) fails nothing {
-  proved require game.inquiry.report is none or move is not :ask_to_leave(_)
-
   claim identical(game.inquiry, old game.inquiry)
   claim every landing: Landing {
     game.notebook.has(landing)

@@ -8,6 +8,7 @@ import terminal
 import extra/term_ui as ui
 import ./app { App }
 import ./puzzle { ValleyNumber }
+import ./turn
 import ./view
 
 // The claims of `view.show` cover the whole screen, since nothing else draws on it.
@@ -30,7 +31,7 @@ const ui_options = ui.Options { uses_mouse: false, uses_alt: false }
 fn run_on_screen(edit app: App) -> ui.Ending {
   (ending, received) = terminal.full_screen(time_to_stop, screen => with ScreenIo = screen.io() {
     ui.run(edit app, ui_options, (edit draft, edit provider) => with ui.View = edit provider {
-      view.show(edit draft)
+      turn.play(edit draft)
     })
   })
 

@@ -7,7 +7,7 @@ import ./grid { Place }
 import ./inquiry { Inquiry }
 import ./puzzle
 import ./spread { Landing }
-import ./view
+import ./turn
 
 pub data Player { app: App, session: ui.Session }
 
@@ -25,7 +25,7 @@ pub fn Player.press(edit self, keys: Str) -> Text { @frame_after(keys).text() }
 // The same, but with the colors.
 pub fn Player.frame_after(edit self, keys: Str) -> tui.Frame {
   @session.send_keys(keys, uses_alt: false)
-  @session.render((edit provider) => with ui.View = edit provider { view.show(edit @app) })
+  @session.render((edit provider) => with ui.View = edit provider { turn.play(edit @app) })
 }
 
 // Walks the cursor to a square, and then types these keys.

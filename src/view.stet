@@ -48,7 +48,6 @@ fn play(edit app: App, padding: (Size, Size)) {
   dialogs.show(edit app)
   is_running = app.is_playing and app.dialog is not some(:notebook(_))
   if is_running and ui.every("play", time_per_season) { app.play_one_season() }
-  if app.has_quit { ui.quit() }
 }
 
 fn draw_game(app: App) {
