@@ -88,6 +88,32 @@ test "a history that's playing waits while the notebook is open" {
   expect player.wait(2).contains("Summer 2021")
 }
 
+test "a history that's playing waits behind the help or a question, and then plays on" {
+  (opening, closing) =
+    each(("?", "\x1b"), ("s", "n"), ("n", "n"), ("q", "n"), ("?q", "n"), ("s", "y"))
+  var player = Player.new(valley: 777)
+  before = player.press_at("K9", "]\rp" + opening)
+  _ = player.wait(5s.ms() / time_per_season.ms() + 1)
+  expect player.press("") == before
+
+  closed = player.press(closing)
+  expect closed.contains("Guess A: K9 in 2021, 1 patch") and player.app.when.year == 2021
+  expect closed.contains(if closing == "y" { "Survey of K9" } else { "Winter 2021" })
+
+  _ = player.press("h")  // Any key clears the survey's message.
+  expect player.wait(1).contains("Spring 2022")
+  expect player.wait(18).contains("Autumn 2026") and player.wait(1).contains("Today")
+}
+
+test "a history that's paused stays paused when the help or a question closes" {
+  var player = Player.new(valley: 777)
+  before = player.press_at("K9", "]\r" + each("", "pp"))
+  _ = player.press(each("?", "s", "n", "q"))
+  _ = player.wait(2)
+  expect player.press("\x1b") == before and player.wait(2) == before
+  expect before.contains("Winter 2021")
+}
+
 test "each survey is marked once the guess has settled it" {
   var player = Player.new()
   found = player.app.inquiry.surveys[0]
