@@ -158,6 +158,9 @@ pub fn App.toggle_play(edit self) {
 }
 
 pub fn App.play_one_season(edit self) {
+  // No season goes by behind a box, where the player would miss it, or while she has paused.
+  proved require @is_playing and @dialog is none
+
   @step_forward()
   @is_playing = @when != calendar.today
 }

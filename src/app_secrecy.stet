@@ -35,7 +35,7 @@ fn App.make(edit self, move: Move) {
     :step_forward => @step_forward()
     :step_back => @step_back()
     :toggle_play => @toggle_play()
-    :play_one_season => @play_one_season()
+    :play_one_season => if @is_playing and @dialog is none { @play_one_season() }
     :land_at(place) => @land_at(place)
     :shift_year(years) => @shift_year(years)
     :recall(rank) => @recall(rank)

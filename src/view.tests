@@ -221,6 +221,22 @@ const game_keys = "hjkl\r[].,pt\tcbmdsrnq179?\x1b"
 
 fn key_for(choice: u8) -> Text { "{Char(game_keys.bytes[choice % game_keys.size])}" }
 
+test "after any keys, a beat plays one season, unless it's paused or a box is open" (
+  choices: List<u8>,
+) {
+  set_time_limit(120s)
+  var player = Player.new()
+  _ = player.press("\rp")
+  for choice in choices.first_items(20) {
+    _ = player.press(key_for(choice))
+    is_watching = player.app.is_playing and player.app.dialog is none
+    (season, was_playing) = (player.app.when.index(), player.app.is_playing)
+    _ = player.wait(1)
+    expect player.app.when.index() == season + if is_watching { 1 } else { 0 }
+    expect player.app.is_playing == (was_playing and player.app.when != calendar.today)
+  }
+}
+
 test "the screen is the same whichever fitting history is true" (choices: List<u8>) {
   set_time_limit(120s)
   dealt = puzzle.deal(1)
