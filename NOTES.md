@@ -52,6 +52,9 @@ The game's help (src/help.stet) gives the rules of spread and the keys.
 - A survey of the river, a wood or a square that's already surveyed is refused.
 - Surveying, reporting and leaving an unfinished search are asked about first, and only `y` agrees.
   Ctrl-C leaves at once.
+- A history that's playing waits while the help, a question or the notebook is open, and then carries
+  on from the same season, even if a survey was made. One that's paused stays paused. Asking to
+  report goes to today, and so ends it.
 - On a terminal that's smaller than 80 by 24, the game only asks for more room. It takes none of its
   keys, and carries on where it was once the terminal has grown.
 - After the report, the two guesses become the report and the truth. They can be played and
@@ -77,7 +80,7 @@ The game's help (src/help.stet) gives the rules of spread and the keys.
 - The heading gives the rows that fit every survey, the title bar's count and the landings tried. An
   empty notebook says how to add to it, and Enter does nothing there.
 - It opens on the top row. Up, down, `k` and `j` move a row, Page Up and Page Down a screenful, and
-  the ends don't wrap. No other game key acts, and a history that's playing waits until it closes.
+  the ends don't wrap. No other game key acts.
 - Enter closes it, and makes the row's landing the current guess, with its year, the cursor on it
   and the map at today. The other guess stays. Esc or `b` closes it and changes nothing.
 - `m` shows, on each tried square, the most surveys that one of its tried years agrees with. The

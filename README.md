@@ -89,6 +89,8 @@ Proved of the weed and your guesses:
   way a guess is wrong. Once it's given, stepping on through the seasons never changes it.
 - "Seed can come here from" has every square where a patch could seed the cursor's square that
   season, and no other.
+- A history never plays on while the help, a question or the notebook is open. That it carries on
+  afterwards is only tested.
 
 Proved of the notebook:
 - It has every landing that you've made in this valley, once, and no other. Nothing is added after

@@ -46,7 +46,7 @@ fn play(edit app: App, padding: (Size, Size)) {
   ui.column(padding: padding, () => draw_game(app))
   handle_keys(edit app)
   dialogs.show(edit app)
-  is_running = app.is_playing and app.dialog is not some(:notebook(_))
+  is_running = app.is_playing and app.dialog is none
   if is_running and ui.every("play", time_per_season) { app.play_one_season() }
 }
 
