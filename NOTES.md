@@ -1,12 +1,7 @@
 # Notes
 
 ## Open questions about the spec
-**Is "1 or 2" right for a survey whose worth depends on what it finds?** The owner asked for the
-question at `s` to say how many histories the survey will rule out. Where the histories split
-unevenly, that number depends on which is true, so giving it would break rule 7. At X6 in valley
-777, two histories have 1 year and the third has 2. "It will rule out 1" would show that the third
-is false, and the player could back out with her survey unspent. So on just those squares, the
-question gives each number that's possible. Every case that the owner gave has only one.
+None.
 
 ## Rules that must always hold
 1. A survey never lies. It gives the true age of the patch in whole years, or says the square is bare.
@@ -44,7 +39,8 @@ The game's help (src/help.stet) gives the rules of spread and the keys.
   it can be read against the surveys. If a flood will tear out the patch at the cursor, the line
   below the map says "won't last" in place of its age.
 - The map has no `*` in winter, when seed only comes from the neighbors, and no `+` today. A survey
-  covers any other mark on its square.
+  covers any other mark on its square. The landing's `@` covers a `*`, and the line below the map
+  still names that square.
 - If a report loses but has the right square, the ending says that it's the year that's wrong.
 - A survey stays `?` until the guess has a patch there that lasts to today, or the year in which the
   surveyed patch took root is over. A square that's bare in both is settled today.
@@ -64,7 +60,8 @@ The game's help (src/help.stet) gives the rules of spread and the keys.
 ### The question about a survey
 - After the surveys left, it says "It will rule out 2 of the 3 histories that fit.", with "none" for
   0. If the number depends on what's found, it gives each that's possible, smallest first, as in "It
-  will rule out 1 or 3 of the 4 histories that fit."
+  will rule out 1 or 3 of the 4 histories that fit." The true number would hint at the source for
+  free, and keeping that hidden comes first.
 - With one history left, it says "Only one history fits, so there's nothing left to rule out."
 - It counts histories as the title bar does, whatever the notebook, guess, season or map.
 - It's only advice. A survey that rules out nothing can be made, and costs one.

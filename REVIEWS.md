@@ -15,7 +15,7 @@ All of it was on the built program, through a terminal.
   with a question open, no color, no terminal, and valley numbers that are odd or out of range.
 
 ### For the owner to decide
-Both are known, and are in NOTES.md.
+The owner has since settled both, and NOTES.md has the rules.
 1. **The way puzzles are dealt can give the source away.** In valley 12, D3 in 2019, C4 in 2019 and
    D4 in 2020 all fit. The first survey, J4, is 3 years old, and a landing in 2019 is always dealt
    one of 4 or 5 years. A player who knows that can report D4 in 2020 and win with no survey. It

@@ -2,7 +2,7 @@ import ./calendar { When }
 import ./fixtures { landing, square, straight_valley }
 import ./grid { Place }
 import ./inquiry { Inquiry }
-import ./playing { Player, tiles }
+import ./playing { Player, tile, tiles }
 import ./spread { Landing }
 
 // README.md shows this valley's records.
@@ -23,6 +23,14 @@ test "the line below the map tells each season's record" {
     game.go_to(When { year, season })
     expect season_line(game) == story
   }
+}
+
+// In 2022, valley 777's wind blew 3 north.
+test "the landing's @ covers a *, and the line below the map still names its square" {
+  var player = Player.new(valley: 777)
+  _ = player.press_at("K9", "]\r...")
+  screen = player.press_at("K6", "")
+  expect screen.contains("Seed can come here from K9.") and tile(screen, "K9") == "5@"
 }
 
 test "the player is shown every square that seed could come from, and no other" {
