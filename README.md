@@ -109,7 +109,8 @@ Proved of the hidden source:
 - That leaves out the side panel, the text of the notebook's rows, the keys, and the code that puts
   the screen and its dialogs together. Any new move or caption has to be added to the proofs.
 - No code that draws the screen or reads its keys can make a survey or a report, even on a copy of
-  the game. It can only say what you agreed to. The compiler checks this, for new code too.
+  the game. The compiler checks this, for new code too. That turn.stet then makes just the one that
+  you agreed to is only tested.
 
 Checked each time a valley is dealt: the opening surveys leave three or four histories, and each has
 150 to 255 patches and a landing whose year goes with the first survey, as the truth does. If not,
