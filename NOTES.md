@@ -6,29 +6,28 @@ None.
 ## Rules that must always hold
 1. A survey never lies. It gives the true age of the patch in whole years, or says the square is bare.
 2. My guesses spread by the very rules that the true history did, so the truth fits every survey.
-3. If my report reproduces today's valley I win, even from another landing. Otherwise I don't.
-4. I get three new surveys and no more, and I'm never charged for one that's refused.
+3. I win just when my report reproduces today's valley: every square has a patch of the same age, or
+   is equally bare. Another landing than the true one can do that, since a high flood can erase the
+   difference between two.
+4. I get three new surveys and one report, and no more. All else is free, however often I do it:
+   trying a guess, using the notebook and its maps, having a survey refused, or asking about one and
+   backing out.
 5. The weed never appears from nowhere, never grows in the river or a wood, and only a high flood
    removes it.
 6. Every valley can be won without luck: the surveys that I have are enough to tell apart the
    histories that fit.
-7. The screen gives nothing away about the truth, beyond the surveys, until I've reported. No part
-   of it, with any map or box showing, can try a survey or a report on a copy of the game.
+7. Until I've reported, the screen gives nothing away about the truth beyond the surveys. The
+   notebook and its maps tell me only what my own guesses, the surveys and the title bar could. No
+   part of the screen, with any map or box showing, can try a survey or a report on a copy of the
+   game.
 8. The notebook has every landing that I've tried and no other, judged by the surveys as they now
-   stand.
-9. When it says that I've found all that fit, one of those rows would win.
-10. The notebook and its maps cost nothing, and tell me only what my own guesses, the surveys and
-    the title bar could.
-11. What the question tells me about a survey is never contradicted by the message that follows it.
-12. Asking about a survey and then backing out costs me nothing, however often I do it.
-13. Knowing how valleys are dealt never lets me rule out a history that the title bar counts. Each
+   stand. When it says that I've found all that fit, one of those rows would win.
+9. What the question tells me about a survey is never contradicted by the message that follows it.
+10. Knowing how valleys are dealt never lets me rule out a history that the title bar counts. Each
     could have been dealt as the truth, with the same six surveys.
 
 ## Other rules
 The game's help (src/help.stet) gives the rules of spread and the keys.
-- Ages count. A report wins when every square has the same patch, of the same age, or is equally bare.
-- Another landing than the true one can win, since a high flood can erase the difference between two.
-- There's one report. Trying guesses is free.
 - A valley opens, with no wait that a player would notice, on six surveys that three or four
   histories fit. Each of those, like the truth, has 150 to 255 patches, and at least one landing
   whose year goes with the first survey: 2019 for 5 years, 2019 or 2020 for 4, and 2020 to 2022
