@@ -1,6 +1,6 @@
 // Compares the notebook and its maps with a paper one, which lists each landing that's tried and
 // works everything else out afresh. It shares no code with src/notebook.stet.
-import ./deduction
+import ./fixtures { fitting_landings }
 import ./grid { Place }
 import ./playing { Player, marks, notebook_lines }
 import ./spread { Landing, Weed }
@@ -61,10 +61,7 @@ test "the notebook and its maps agree with a paper one" (valley: u8, steps: List
   set_time_limit(120s)
   var player = Player.new(valley: valley)
   dealt = copy player.app.inquiry
-  fitting = deduction.all_landings(dealt.valley).filter(landing => {
-    survey.fits(spread.weed_today(dealt.valley, landing), dealt.surveys)
-  })
-
+  fitting = fitting_landings(dealt)
   var paper = Paper { surveys: dealt.surveys }
   for step in steps.first_items(18) {
     var wanted: Landing? = none

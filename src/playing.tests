@@ -52,6 +52,14 @@ pub fn Player.guess(edit self, landing: Landing) {
   @app.land_at(landing.place)
 }
 
+// A player for each of these possible truths. They all have the dealt valley and its surveyed
+// squares.
+pub fn players_for(dealt: Inquiry, sources: [Landing]) -> List<Player> {
+  opening = dealt.surveys.map(found => found.place)
+  sources.map(source => Player.with_inquiry(Inquiry.new(dealt.valley, source, opening)))
+}
+
+// After these keys, every player sees the same text in the same colors.
 pub fn expect_one_screen(edit players: List<Player>, keys: Str) {
   expected = players[0].frame_after(keys).runs()
   for at in 1..players.size { expect players[at].frame_after(keys).runs() == expected }

@@ -1,3 +1,5 @@
+import ./fixtures { fitting_landings }
+
 // Plays as a careful player would, from the records and the surveys alone: she takes two histories
 // that still fit, and surveys any square where they differ.
 fn play_carefully(take played: Inquiry, edit rng: random.Rng) -> Inquiry {
@@ -42,13 +44,6 @@ test "the same number deals the same puzzle, and another number a different one"
 // The proof is about calls that return, so this is what shows that they do.
 test "the strategy that's proved to win runs to its end" {
   expect careful_play_wins(each(10, 777, 2_147_483_648))
-}
-
-// The landings that agree with every survey.
-fn fitting_landings(dealt: Inquiry) -> List<Landing> {
-  deduction.all_landings(dealt.valley).filter(source => {
-    survey.fits(spread.weed_today(dealt.valley, source), dealt.surveys)
-  })
 }
 
 table goes_with(first_age: Int, year: Int) -> Bool {

@@ -1,12 +1,9 @@
 // These read the question about a survey off the screen, as the player does.
-import ./deduction
-import ./fixtures { landing }
+import ./fixtures { fitting_landings, landing }
 import ./grid
-import ./inquiry { Inquiry }
-import ./playing { Player, dialog_text, expect_one_screen, tally, tile }
+import ./playing { Player, dialog_text, expect_one_screen, players_for, tally, tile }
 import ./puzzle
 import ./spread
-import ./survey
 
 // Presses s on a square, and returns the question's sentences.
 fn Player.ask_at(edit self, name: Str) -> Text {
@@ -110,10 +107,7 @@ test "the advice is the same over any guess, season or map, and backing out chan
 test "the advice is the same whichever history is true, and has just the numbers that follow it" {
   set_time_limit(120s)
   dealt = puzzle.deal(each(1, 29, 38, 777))
-  opening = dealt.surveys.map(found => found.place)
-  sources = deduction.all_landings(dealt.valley).filter(source => {
-    survey.fits(spread.weed_today(dealt.valley, source), dealt.surveys)
-  })
+  sources = fitting_landings(dealt)
 
   // One square is tried for each way in which a survey can split the histories.
   outcomes = sources.map(source => spread.weed_today(dealt.valley, source))
@@ -123,8 +117,7 @@ test "the advice is the same whichever history is true, and has just the numbers
 
   expect splits.size >= 4
   for _, places in splits {
-    var players =
-      sources.map(source => Player.with_inquiry(Inquiry.new(dealt.valley, source, opening)))
+    var players = players_for(dealt, sources)
     for edit player in players { player.jump_to(places[0]) }
     expect_one_screen(edit players, "s")
     advice = dialog_text(players[0].press(""))

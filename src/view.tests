@@ -1,12 +1,9 @@
 // These tests play the game through its keys, with no terminal.
-import ./deduction
-import ./fixtures { landing, square }
+import ./fixtures { fitting_landings, landing, square }
 import ./help
-import ./inquiry { Inquiry }
-import ./playing { Player, dialog_text, expect_one_screen, tile }
+import ./playing { Player, dialog_text, expect_one_screen, players_for, tile }
 import ./puzzle
 import ./spread
-import ./survey
 
 // Lets this many beats of playing go by.
 fn Player.wait(edit self, beats: Size) -> Text {
@@ -239,11 +236,7 @@ test "after any keys, a beat plays one season, unless it's paused or a box is op
 
 test "the screen is the same whichever fitting history is true" (choices: List<u8>) {
   set_time_limit(120s)
-  dealt = puzzle.deal(1)
-  squares = dealt.surveys.map(found => found.place)
-  var players = [landing("T7", 2020), landing("O13", 2019)].map(source => {
-    Player.with_inquiry(Inquiry.new(dealt.valley, source, squares))
-  })
+  var players = players_for(puzzle.deal(1), [landing("T7", 2020), landing("O13", 2019)])
 
   // These keys leave out y, so nothing is surveyed or reported.
   for choice in choices.first_items(60) {
@@ -255,10 +248,8 @@ test "the screen is the same whichever fitting history is true" (choices: List<u
 test "no map or box shows what a survey at the cursor would find" {
   set_time_limit(120s)
   dealt = puzzle.deal(777)
-  opening = dealt.surveys.map(found => found.place)
   sources = [landing("N8", 2021), landing("M9", 2021), landing("P12", 2020)]
-  var players =
-    sources.map(source => Player.with_inquiry(Inquiry.new(dealt.valley, source, opening)))
+  var players = players_for(dealt, sources)
   for edit player in players {
     for source in sources {
       player.app.switch_guess()
@@ -288,17 +279,12 @@ test "no map or box shows what a survey at the cursor would find" {
 test "new surveys give away only what they find, in words or in colors" {
   set_time_limit(120s)
   dealt = puzzle.deal(each(1, 3, 29, 115))
-  sources = deduction.all_landings(dealt.valley).filter(source => {
-    survey.fits(spread.weed_today(dealt.valley, source), dealt.surveys)
-  })
-
-  opening = dealt.surveys.map(found => found.place)
-  var players =
-    sources.map(source => Player.with_inquiry(Inquiry.new(dealt.valley, source, opening)))
+  sources = fitting_landings(dealt)
+  var players = players_for(dealt, sources)
 
   outcomes = sources.map(source => spread.weed_today(dealt.valley, source))
   undisputed = grid.places.filter(place => {
-    not opening.has(place)
+    dealt.survey_at(place) is none
       and outcomes[0].age(place) is not none
       and outcomes.all(today => today.age(place) == outcomes[0].age(place))
   })
