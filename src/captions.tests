@@ -2,7 +2,8 @@ import ./calendar { When }
 import ./fixtures { landing, square, straight_valley }
 import ./grid { Place }
 import ./inquiry { Inquiry }
-import ./playing { Player, tile, tiles }
+import ./player { Player }
+import ./reading { tile, tiles }
 import ./spread { Landing }
 
 // README.md shows this valley's records.

@@ -1,8 +1,10 @@
 import ./deduction
 import ./fixtures { landing }
 import ./grid
-import ./playing { Player, dialog_text, tile }
+import ./keyboard { arrows, escape, printable_except }
+import ./player { Player }
 import ./puzzle
+import ./reading { dialog_text, tile }
 
 test "no key but y spends a survey or the report, or leaves the search" {
   var player = Player.new()
@@ -12,8 +14,7 @@ test "no key but y spends a survey or the report, or leaves the search" {
   expect asked is some(:confirm(_))
 
   before = player.press("")
-  others = List.filled_by(95, at => "{Char(u8(32 + at))}").filter(key => key != "y" and key != "n")
-  expect player.press(others.join("") + "\r\t\x1b[A\x1b[B\x1b[C\x1b[D") == before
+  expect player.press(printable_except("yn") + "\r\t" + arrows) == before
   expect player.app.dialog == asked and not player.session.has_quit()
 }
 
@@ -69,5 +70,5 @@ test "n and Esc back out of each question, and it costs nothing" {
   var player = Player.new()
   before = player.press("\rt")
   expect player.press(each("s", "r", "n", "q", "?q")).contains("y yes   n no")
-  expect player.press(each("n", "\x1b")) == before and not player.session.has_quit()
+  expect player.press(each("n", escape)) == before and not player.session.has_quit()
 }

@@ -1,7 +1,8 @@
 import extra/tui
 import ./calendar { Season, When, Year }
 import ./fixtures { landing, patches, square, straight_valley }
-import ./playing { Player }
+import ./keyboard { arrows }
+import ./player { Player }
 import ./valley { FloodLevel }
 
 // The page as one line.
@@ -65,7 +66,7 @@ test "the game does what each sentence of the rules says" {
 }
 
 table keys_named(word: Str) -> Str {
-  "arrows,"     => "\x1b[A\x1b[B\x1b[C\x1b[D"
+  "arrows,"     => arrows
   "Enter"       => "\r"
   "Tab"         => "\t"
   "Space"       => " "

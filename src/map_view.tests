@@ -3,7 +3,8 @@ import colors { ColorSupport }
 import random
 import ./fixtures { landing }
 import ./inquiry { Inquiry }
-import ./playing { Player, tiles }
+import ./player { Player }
+import ./reading { tiles }
 import ./spread { Landing }
 
 // Nothing covers this player's map: she has no surveys, and no seed can reach her cursor.

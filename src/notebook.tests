@@ -1,5 +1,5 @@
-import ./fixtures { landing, square }
-import ./playing { Player }
+import ./fixtures { square }
+import ./player { Player }
 
 // Each row's landings, from the top.
 fn noted(player: Player) -> List<Text> {

@@ -1,28 +1,23 @@
 // These read the notebook's maps off the screen, as the player does.
 import ./deduction
 import ./fixtures { landing, square }
-import ./playing { Player, marks, notebook_lines, player_with_three_rows, tally, tile, tiles }
-
-// The three lines below the map, without the panel beside them.
-fn lines_below(screen: Str) -> List<Text> {
-  screen.lines()[18..21].map(line => {
-    "{line.pad_end(80).char_list()[..51].map(cell => "{cell}").join("").trim_end()}"
-  })
-}
+import ./keyboard { escape, page_down }
+import ./player { Player, player_with_three_rows }
+import ./reading { lines_in, marks, tally, tile, tiles }
 
 test "m shows each tried square's best count over the ground, and its years at the cursor" {
   var player = player_with_three_rows()
   mapped = player.press(each("", ",,", "p") + "m")
   expect marks(mapped) == ["N8 6", "K9 3"] and tile(mapped, "N6") == "3✓"
-  expect lines_below(mapped)[1] == "2021 fits 6" and not player.app.is_playing
-  expect lines_below(player.press_at("K9", ""))[1] == "2020 fits 2, 2021 fits 3"
-  expect lines_below(player.press("h"))[1] == "You haven't tried a landing here."
+  expect lines_in(mapped, :below_map)[1] == "2021 fits 6" and not player.app.is_playing
+  expect lines_in(player.press_at("K9", ""), :below_map)[1] == "2020 fits 2, 2021 fits 3"
+  expect lines_in(player.press("h"), :below_map)[1] == "You haven't tried a landing here."
 }
 
 test "all four years of a square fit below the map, earliest first" {
   var player = Player.new(valley: 777)
   mapped = player.press_at("N8", "]]\r[[[m")
-  expect lines_below(mapped)[1] == "2019 fits 2, 2020 fits 3, 2021 fits 6, 2022 fits 3"
+  expect lines_in(mapped, :below_map)[1] == "2019 fits 2, 2020 fits 3, 2021 fits 6, 2022 fits 3"
   expect marks(mapped) == ["N8 6"]
 }
 
@@ -38,7 +33,7 @@ test "a survey updates m at once, and covers the count on its own square" {
   expect marks(player.press("sy")) == ["N8 7", "K9 4"]
 
   covered = player.press_at("N8", "sy")
-  expect tile(covered, "N8") == "5✓" and lines_below(covered)[1] == "2021 fits 8"
+  expect tile(covered, "N8") == "5✓" and lines_in(covered, :below_map)[1] == "2021 fits 8"
 }
 
 // N8 and M9 both fit in 2021, and the cursor ends on M9.
@@ -65,7 +60,7 @@ test "a map of today ends at its own key, or at a landing, a step or play" {
 test "a map of today lasts through moves, Tab, refusals and a look at the notebook" {
   var player = player_with_two_that_fit()
   before = player.press(each("c", "m", "d"))
-  _ = player.press_at("K11", "\rs\t\tbjbb\x1b")
+  _ = player.press_at("K11", "\rs\t\tbjbb" + escape)
   expect player.press_at("M9", "") == before
 }
 
@@ -82,7 +77,7 @@ test "d is refused until two rows fit, and the map stays as it was" {
   expect player.press("d").contains("two histories that fit every survey. You've found 0 of 3.")
 
   player = player_with_three_rows()
-  before = player.press(each("b\x1b", "m"))
+  before = player.press(each("b" + escape, "m"))
   refused = player.press("d")
   expect refused.contains("You've found 1 of 3.") and tiles(refused) == tiles(before)
 }
@@ -99,14 +94,14 @@ test "d counts the answers of the rows that fit, and follows each find and surve
   _ = player.press("mbjjj\r")
   of_two = player.press_at("M9", "\t\rd")
   expect tally(of_two) == "70×2!" and not marks(of_two).any(mark => mark.starts_with("S5 "))
-  expect lines_below(of_two)[0] == "M9 meadow · 1 history is yet to be found"
+  expect lines_in(of_two, :below_map)[0] == "M9 meadow · 1 history is yet to be found"
 
   expect player.press_at("P12", "\t\rb").contains("Found 3 of 3 that fit · 5 landings tried")
   _ = player.press("bd")
   of_three = player.press_at("W1", "")
   expect tally(of_three) == "134×2 17×3!"
   expect tile(of_three, "S5") == "2 " and tile(of_three, "W1") == "3!"
-  expect lines_below(of_three) == [
+  expect lines_in(of_three, :below_map) == [
     "W1 field · 0 histories are yet to be found",
     "N8 2021: 0 years · M9 2021: bare",
     "P12 2020: 2 years",
@@ -114,8 +109,8 @@ test "d counts the answers of the rows that fit, and follows each find and surve
 
   surveyed = player.press_at("X6", "sy")
   expect surveyed.contains("Survey of X6: 1 year.") and tally(surveyed) == "70×2!"
-  expect lines_below(surveyed)[1..] == ["N8 2021: 1 year · M9 2021: 1 year", ""]
-  expect notebook_lines(player.press("b"))[..7] == [
+  expect lines_in(surveyed, :below_map)[1..] == ["N8 2021: 1 year · M9 2021: 1 year", ""]
+  expect lines_in(player.press("b"), :notebook)[..7] == [
     "Found 2 of 2 that fit · 5 landings tried",
     "  Survey    1234567",
     "> N8 2021   ✓✓✓✓✓✓✓ (7)",
@@ -161,7 +156,7 @@ test "the answers of four histories fit below the map" {
     player.guess(landing(name, year))
   }
 
-  expect lines_below(player.press_at("U6", "d")) == [
+  expect lines_in(player.press_at("U6", "d"), :below_map) == [
     "U6 meadow · 0 histories are yet to be found",
     "T7 2020: 4 years · U6 2020: 6 years",
     "U7 2019: 6 years · O13 2019: 4 years",
@@ -178,12 +173,12 @@ test "with every landing tried, the last row can be reached and d still counts" 
   var seen = Set<Text>()
   for _ in 0..29 {
     expect not screen.contains("…")
-    for line in notebook_lines(screen)[2..21] { seen.add(line[2..]) }
-    screen = player.press("\x1b[6~")
+    for line in lines_in(screen, :notebook)[2..21] { seen.add(line[2..]) }
+    screen = player.press(page_down)
   }
 
   expect seen.size == 518 and screen.contains("row 518 of 518")
-  expect notebook_lines(screen)[20].starts_with(">")
+  expect lines_in(screen, :notebook)[20].starts_with(">")
   [dying] =
     seen.keys().filter(line => line.contains("more")) else panic("one row has too many to name")
   expect dying.contains("T5 2020") and dying.count(" 20") == 5 and dying.ends_with("and 15 more")

@@ -2,7 +2,9 @@
 // works everything else out afresh. It shares no code with src/notebook.stet.
 import ./fixtures { fitting_landings }
 import ./grid { Place }
-import ./playing { Player, marks, notebook_lines }
+import ./keyboard { escape }
+import ./player { Player }
+import ./reading { lines_in, marks }
 import ./spread { Landing, Weed }
 import ./survey { Survey }
 
@@ -71,7 +73,7 @@ test "the notebook and its maps agree with a paper one" (valley: u8, steps: List
       :survey(n) => player.app.carry_out(:survey(grid.places[n % grid.area]))
       :switch_guess => player.app.switch_guess()
       :step_back => player.app.step_back()
-      :recall => _ = player.press("bj\r\x1b")
+      :recall => _ = player.press("bj\r" + escape)
     }
 
     // Changing the year lands the last guess again, before the new one.
@@ -88,7 +90,7 @@ test "the notebook and its maps agree with a paper one" (valley: u8, steps: List
   paper.surveys = player.app.inquiry.surveys
   found = paper.histories_scoring(paper.surveys.size).size
   title_count = player.press("").lines()[0].cut_text(" histor").0.words().last() else ""
-  lines = notebook_lines(player.press("b"))
+  lines = lines_in(player.press("b"), :notebook)
   expect lines[0].starts_with(
     "Found {found} of {title_count} that fit · {paper.tries.size} landing"
   )

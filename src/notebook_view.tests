@@ -2,22 +2,21 @@
 import ./calendar
 import ./deduction
 import ./fixtures { landing, square }
+import ./keyboard { down, escape, left, page_down, page_up, printable_except, right, up }
 import ./notebook { Notebook }
-import ./playing { Player, notebook_lines, player_with_three_rows, tile }
+import ./player { Player, player_with_three_rows }
 import ./puzzle
+import ./reading { Area, lines_in, tile }
 import ./spread
 
-const down = "\x1b[B"
-const up = "\x1b[A"
-const page_up = "\x1b[5~"
-const page_down = "\x1b[6~"
-
-fn rows_on(screen: Str) -> List<Text> { notebook_lines(screen).filter(line => line.contains("(")) }
+fn rows_on(screen: Str) -> List<Text> {
+  lines_in(screen, :notebook).filter(line => line.contains("("))
+}
 
 test "the notebook gives today's verdicts, best first, in any season" {
   var player = player_with_three_rows()
   screen = player.press(each("", ",,,", "t") + "b")
-  expect notebook_lines(screen)[..5] == [
+  expect lines_in(screen, :notebook)[..5] == [
     "Found 1 of 3 that fit · 3 landings tried",
     "  Survey    123456",
     "> N8 2021   ✓✓✓✓✓✓ (6)",
@@ -31,7 +30,7 @@ test "the notebook gives today's verdicts, best first, in any season" {
 test "an empty notebook says how to add to it" {
   var player = Player.new(valley: 777)
   empty = player.press("b")
-  expect notebook_lines(empty)[0] == "Found 0 of 3 that fit · 0 landings tried"
+  expect lines_in(empty, :notebook)[0] == "Found 0 of 3 that fit · 0 landings tried"
   expect empty.contains("Land a guess on the map with Enter")
   expect player.press("\rjk" + down + page_down) == empty
   expect player.press("b\rb").contains("· 1 landing tried")
@@ -60,11 +59,11 @@ test "a row names others while there's room, and counts the rest" {
     [row] = book.ranked(dealt.surveys) else panic("they all leave the same valley")
     line = row_line(row, dealt.surveys, true)
     named = dying.filter(one => line.contains(" {one.short_name()}"))
-    expect named == dying[..named.size] and line.char_count() <= 76
+    expect named == dying[..named.size] and line.char_count() <= Area.notebook.width
     expect line.contains("more") == (named.size <= at)
     if named.size <= at {
       expect line.ends_with(" and {at + 1 - named.size} more")
-      expect "{line}, {dying[named.size].short_name()}".char_count() > 76
+      expect "{line}, {dying[named.size].short_name()}".char_count() > Area.notebook.width
     }
   }
 }
@@ -110,9 +109,8 @@ test "no other game key acts in the notebook, and closing it changes nothing" {
   var player = player_with_three_rows()
   before = player.press(each(".", "c"))
   opened = player.press("b")
-  others = List.filled_by(95, at => "{Char(u8(32 + at))}").filter(key => not "bjk".contains(key))
-  expect player.press(others.join("") + "\t\x1b[C\x1b[D") == opened
-  expect player.press("j" + each("b", "\x1b")) == before and not player.session.has_quit()
+  expect player.press(printable_except("bjk") + "\t" + right + left) == opened
+  expect player.press("j" + each("b", escape)) == before and not player.session.has_quit()
 }
 
 test "Enter makes the selected row the guess, today, and leaves the other guess" {

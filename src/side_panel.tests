@@ -1,18 +1,13 @@
 // These read the tables off the screen, as the player does.
 import ./fixtures { landing, square, straight_valley }
 import ./inquiry { Inquiry }
-import ./playing { Player, tile }
-
-// The words beside the map, on one line of the screen.
-fn panel_words(screen: Str, line: Size) -> Text {
-  cells = screen.lines()[line].pad_end(80).char_list()
-  cells[52..].map(cell => "{cell}").join("").words().list().join(" ")
-}
+import ./player { Player }
+import ./reading { Area, tile, words_in }
 
 test "each row of the records gives that year's flood, mowing and wind" {
   var player = Player.new(valley: each(1, 2, 3, 4_294_967_295))
-  screen = player.press("]")
-  expect panel_words(screen, 1) == "Year age flood mower wind"
+  records = words_in(player.press("]"), :records)
+  expect records[0] == "Year age flood mower wind"
   for index, record in player.app.inquiry.valley.records {
     year = if index == 2 { "2021@" } else { "{2019 + index}" }
     flood = match record.flood.level {
@@ -27,7 +22,7 @@ test "each row of the records gives that year's flood, mowing and wind" {
       .replace("south", "S")
       .replace("east", "E")
       .replace("west", "W")
-    expect panel_words(screen, 2 + index)
+    expect records[1 + index]
       == "{year} {7 - index} {flood} {stops[0]}→{stops[stops.size - 1]} {compass} {record.wind.carry}"
   }
 }
@@ -37,7 +32,7 @@ test "the record of the season on the map is highlighted" {
   var player = Player.new(valley: 777)
   for expected in ["2026  0", "SW 4", "W3→D14", "low  3"] {
     lit = player.frame_after("")
-      .runs()[2..10]
+      .runs()[Area.records.top..][1..Area.records.height]
       .flat_map(row => { row.filter(run => run.style == Style { reverse: true }) })
 
     expect lit.size == 1 and lit[0].text.trim() == expected
@@ -60,10 +55,13 @@ test "each survey says what was found, and which way the guess is wrong" {
 
   player.guess(guess)
   screen = player.press("t")
-  expect panel_words(screen, 11) == "Survey found your guess"
-  expect panel_words(screen, 12) == "1 H5 3 years {verdicts[0]}"
-  expect panel_words(screen, 13) == "2 W5 0 years {verdicts[1]}"
-  expect panel_words(screen, 14) == "3 X5 bare {verdicts[2]}"
+  expect words_in(screen, :surveys)[..4] == [
+    "Survey found your guess",
+    "1 H5 3 years {verdicts[0]}",
+    "2 W5 0 years {verdicts[1]}",
+    "3 X5 bare {verdicts[2]}",
+  ]
+
   expect names.map(name => tile(screen, name)).join(" ") == marks
   expect screen.contains("fits {marks.count("✓")} of 3")
 }

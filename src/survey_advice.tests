@@ -1,8 +1,10 @@
 // These read the question about a survey off the screen, as the player does.
 import ./fixtures { fitting_landings, landing }
 import ./grid
-import ./playing { Player, dialog_text, expect_one_screen, players_for, tally, tile }
+import ./keyboard { escape }
+import ./player { Player, expect_one_screen, players_for }
 import ./puzzle
+import ./reading { dialog_text, tally, tile }
 import ./spread
 
 // Presses s on a square, and returns the question's sentences.
@@ -56,7 +58,7 @@ test "the advice goes by the surveys as they now stand, and not by the notebook"
   untried = player.ask_at("E4")
   expect untried == "You have 3 surveys left. It will rule out 3 of the 4 histories that fit."
 
-  _ = player.press("\x1b")
+  _ = player.press(escape)
   for (name, year) in [("E4", 2021), ("B5", 2021), ("C5", 2022), ("A10", 2020)] {
     player.guess(landing(name, year))
   }
@@ -64,7 +66,7 @@ test "the advice goes by the surveys as they now stand, and not by the notebook"
   mapped = player.press("d")
   expect tally(mapped) == "105×2 53×3 2×4!"
   expect tile(mapped, "E4") == "4!" and tile(mapped, "I11") == "4!"
-  expect player.ask_at("E4") == untried and player.press("\x1b") == mapped
+  expect player.ask_at("E4") == untried and player.press(escape) == mapped
 
   expect player.ask_at("G1").ends_with("It will rule out 2 of the 4 histories that fit.")
   expect player.press("y").contains("Survey of G1: 1 year. That rules out 2 histories.")
@@ -96,7 +98,7 @@ test "the advice is the same over any guess, season or map, and backing out chan
 
   for keys in ["t", ",,", "\t", "c", "m", "d"] {
     before = player.press(keys)
-    for way_out in ["n", "\x1b"] {
+    for way_out in ["n", escape] {
       expect player.ask_at("X6") == untried and player.press(way_out) == before
     }
   }

@@ -1,8 +1,10 @@
 // These tests play the game through its keys, with no terminal.
 import ./fixtures { fitting_landings, landing, square }
 import ./help
-import ./playing { Player, dialog_text, expect_one_screen, players_for, tile }
+import ./keyboard { down, escape, left, right, up }
+import ./player { Player, expect_one_screen, players_for }
 import ./puzzle
+import ./reading { Area, dialog_text, lines_in, tile }
 import ./spread
 
 // Lets this many beats of playing go by.
@@ -22,7 +24,7 @@ fn screen_after(keys: Str) -> Text {
 
 test "arrows and hjkl move the cursor, which stops at the edge" {
   expect screen_after("").contains("M9 ")
-  expect screen_after("\x1b[A\x1b[C").contains("N8 ")
+  expect screen_after(up + right).contains("N8 ")
   expect screen_after("hjj").contains("L11 ")
   expect screen_after("h".repeat(30) + "k".repeat(30)).contains("A1 ")
 }
@@ -87,7 +89,7 @@ test "a history that's playing waits while the notebook is open" {
 
 test "a history that's playing waits behind the help or a question, and then plays on" {
   (opening, closing) =
-    each(("?", "\x1b"), ("s", "n"), ("n", "n"), ("q", "n"), ("?q", "n"), ("s", "y"))
+    each(("?", escape), ("s", "n"), ("n", "n"), ("q", "n"), ("?q", "n"), ("s", "y"))
   var player = Player.new(valley: 777)
   before = player.press_at("K9", "]\rp" + opening)
   _ = player.wait(5s.ms() / time_per_season.ms() + 1)
@@ -107,7 +109,7 @@ test "a history that's paused stays paused when the help or a question closes" {
   before = player.press_at("K9", "]\r" + each("", "pp"))
   _ = player.press(each("?", "s", "n", "q"))
   _ = player.wait(2)
-  expect player.press("\x1b") == before and player.wait(2) == before
+  expect player.press(escape) == before and player.wait(2) == before
   expect before.contains("Winter 2021")
 }
 
@@ -125,13 +127,13 @@ test "each survey is marked once the guess has settled it" {
     guessed = player.app.weed_at(calendar.today).age(each_survey.place)
     mark = if guessed == each_survey.age { "✓" } else { "✗" }
     expect tile(today, each_survey.place.name()).ends_with(mark)
-    expect today.lines()[12 + index].char_list()[69] == mark.char_list()[0]
+    expect lines_in(today, :survey_marks)[index] == mark
   }
 }
 
 test "a survey is asked about first, and only y spends it" {
   expect screen_after("s").contains("Survey M9?")
-  expect screen_after(each("sn", "s\x1bh", "ss\rn")).contains("3 surveys left")
+  expect screen_after(each("sn", "s" + escape + "h", "ss\rn")).contains("3 surveys left")
   expect screen_after("sy").contains("2 surveys left") and screen_after("sy").contains("7 M9")
 }
 
@@ -214,7 +216,7 @@ test "a new valley starts from scratch" {
   expect fresh.contains("3 surveys left") and fresh.contains("Guess A: none yet")
 }
 
-const game_keys = "hjkl\r[].,pt\tcbmdsrnq179?\x1b"
+const game_keys = "hjkl\r[].,pt\tcbmdsrnq179?" + escape
 
 fn key_for(choice: u8) -> Text { "{Char(game_keys.bytes[choice % game_keys.size])}" }
 
@@ -268,7 +270,7 @@ test "no map or box shows what a survey at the cursor would find" {
     expect players[0].app.layer == layer
     for key in box { expect_one_screen(edit players, key) }
     expect players[0].app.dialog is not none
-    expect_one_screen(edit players, "\x1b")
+    expect_one_screen(edit players, escape)
   }
 
   for edit player in players { player.session.resize((79, 24)) }
@@ -339,8 +341,8 @@ test "the help shows every line of each page, and then returns to the game" {
     screen = player.press(" ")
   }
 
-  expect screen == screen_after("") and screen_after("?\x1b") == screen
-  expect screen_after("? \x1b[D") == screen_after("?")
+  expect screen == screen_after("") and screen_after("?" + escape) == screen
+  expect screen_after("? " + left) == screen_after("?")
 }
 
 test "a large terminal has the game in its middle" {
@@ -401,22 +403,18 @@ test "whatever was on the screen, a small terminal only asks to grow, and the ga
 }
 
 test "each arrow and letter moves the cursor its own way, and the map shows where it is" {
-  moves = [
-    ("h", "\x1b[D", "L9"),
-    ("j", "\x1b[B", "M10"),
-    ("k", "\x1b[A", "M8"),
-    ("l", "\x1b[C", "N9"),
-  ]
+  moves = [("h", left, "L9"), ("j", down, "M10"), ("k", up, "M8"), ("l", right, "N9")]
   var player = Player.new()
   for (letter, arrow, name) in moves {
     for key in [letter, arrow] {
       player.jump_to(square("M9"))
-      row = player.frame_after(key).runs()[2 + square(name).row]
+      row = player.frame_after(key).runs()[Area.squares.top + square(name).row]
 
       // The row's number is lit too, and comes first.
       lit = row.find_last_where(run => run.style.reverse and run.text.size == 2)
         else panic("the cursor isn't on this row")
-      expect row[..lit].sum(run => run.text.char_count()) == 3 + 2 * square(name).column
+      expect row[..lit].sum(run => run.text.char_count())
+        == Area.squares.left + 2 * square(name).column
     }
   }
 }

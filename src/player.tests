@@ -73,41 +73,3 @@ pub fn player_with_three_rows() -> Player {
   _ = player.press_at("N8", "\r")
   player
 }
-
-// The two characters that the map shows for each square, in reading order.
-pub fn tiles(screen: Str) -> List<Text> {
-  screen.lines()[2..18].flat_map(line => {
-    cells = line.pad_end(80).char_list()
-    List.filled_by(24, column => "{cells[3 + 2 * column]}{cells[4 + 2 * column]}")
-  })
-}
-
-pub fn tile(screen: Str, name: Str) -> Text { tiles(screen)[square(name).index()] }
-
-// The text of the screen with its borders and line breaks taken out, for reading a dialog.
-pub fn dialog_text(screen: Str) -> Text {
-  screen.lines().filter_map(line => line.split_text("│").get(1)?.trim()).join(" ")
-}
-
-// The lines inside the notebook's border.
-pub fn notebook_lines(screen: Str) -> List<Text> {
-  screen.lines()[1..23]
-    .map(line => "{line.char_list()[2..78].map(cell => "{cell}").join("").trim_end()}")
-}
-
-// Each square that shows anything but its ground or a survey, as in "N8 6".
-pub fn marks(screen: Str) -> List<Text> {
-  shown = tiles(screen)
-  grid.places.filter_map(place => {
-    is_ground = ["~~", ": ", ". ", "  ", "^^"].has(shown[place.index()])
-    if is_ground or shown[place.index()].char_list()[1] is '✓' | '✗' | '?' { return none }
-    "{place.name()} {shown[place.index()].trim()}"
-  })
-}
-
-// How many squares have each mark, as in "134×2 17×3!".
-pub fn tally(screen: Str) -> Text {
-  var counts = Map<Text, Int>()
-  for mark in marks(screen) { counts.increment("{mark.words().list()[1]}") }
-  counts.keys().sorted().map(mark => "{counts[mark]}×{mark}").join(" ")
-}
