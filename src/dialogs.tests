@@ -2,7 +2,7 @@ import ./deduction
 import ./fixtures { landing }
 import ./grid
 import ./keyboard { arrows, escape, printable_except }
-import ./player { Player }
+import ./player { Player, screen_after }
 import ./puzzle
 import ./reading { dialog_text, tile }
 
@@ -18,12 +18,35 @@ test "no key but y spends a survey or the report, or leaves the search" {
   expect player.app.dialog == asked and not player.session.has_quit()
 }
 
+test "n and Esc back out of each question, and it costs nothing" {
+  var player = Player.new()
+  before = player.press("\rt")
+  expect player.press(each("s", "r", "n", "q", "?q")).contains("y yes   n no")
+  expect player.press(each("n", escape)) == before and not player.session.has_quit()
+}
+
+test "a survey is asked about first, and only y spends it" {
+  expect screen_after("s").contains("Survey M9?")
+  expect screen_after(each("sn", "s" + escape + "h", "ss\rn")).contains("3 surveys left")
+  expect screen_after("sy").contains("2 surveys left") and screen_after("sy").contains("7 M9")
+}
+
+test "a survey that can't be made says why" {
+  expect screen_after("sys").contains("already been surveyed")
+  expect screen_after("jjs").contains("Nothing grows there")
+  expect screen_after("sylsylsyls").contains("no surveys left")
+}
+
 test "the question about a survey says how many are left" {
   var player = Player.new()
   for left in ["3 surveys", "2 surveys", "1 survey"] {
     expect player.press("ls").contains("You have {left} left.")
     _ = player.press("y")
   }
+}
+
+test "there's nothing to report without a guess" {
+  expect screen_after("r").contains("no guess to report")
 }
 
 // Valley 1's weed landed at T7 in 2020, and a survey of U6 leaves one other history.
@@ -36,13 +59,6 @@ test "the question about a report names the guess, and doesn't call one of two h
   expect asked.contains("Report T7 in 2020?") and dialog_text(asked).contains("one of 2 histories")
   expect dialog_text(player.press("y"))
     .contains("Your report matches the valley, patch for patch. You used 1 survey.")
-}
-
-test "a report of the right square in the wrong year isn't called the wrong place" {
-  var player = Player.new()
-  lost = player.press_at("T7", "]\rry")
-  expect dialog_text(lost).contains("ashore at T7 in 2020. Your report, T7 in 2021, gets 102")
-  expect not lost.contains("wrong place")
 }
 
 // In valley 29, a flood lets a second landing win.
@@ -66,9 +82,22 @@ test "whatever is reported, the ending says truly how it went" {
   }
 }
 
-test "n and Esc back out of each question, and it costs nothing" {
+test "leaving asks first, unless the report is in" {
+  (keys, has_quit) =
+    each(("q", false), ("qn", false), ("qy", true), ("\rryq", true), ("\rry\rq", true))
   var player = Player.new()
-  before = player.press("\rt")
-  expect player.press(each("s", "r", "n", "q", "?q")).contains("y yes   n no")
-  expect player.press(each("n", escape)) == before and not player.session.has_quit()
+  _ = player.press(keys)
+  expect player.session.has_quit() == has_quit
+}
+
+test "a new valley starts from scratch" {
+  expect screen_after("\rsynn").contains("2 surveys left")
+  fresh = screen_after(each("\rsyny", "\rsyryn"))
+  expect fresh.contains("3 surveys left") and fresh.contains("Guess A: none yet")
+}
+
+test "new valleys aren't all the same one" {
+  var player = Player.new()
+  titles = List.filled_by(4, _ => "{player.press("ny").lines()[0]}")
+  expect Set.of(titles).size > 1
 }

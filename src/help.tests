@@ -1,8 +1,8 @@
 import extra/tui
 import ./calendar { Season, When, Year }
 import ./fixtures { landing, patches, square, straight_valley }
-import ./keyboard { arrows }
-import ./player { Player }
+import ./keyboard { arrows, escape, left }
+import ./player { Player, screen_after }
 import ./valley { FloodLevel }
 
 // The page as one line.
@@ -113,4 +113,16 @@ test "the notebook's keys are in the briefing, and on the main screen" {
 
 test "the briefing mentions the advice before a survey" {
   expect prose(:briefing).contains("s first says how many histories it will rule out")
+}
+
+test "the help shows every line of each page, and then returns to the game" {
+  var player = Player.new()
+  var screen = player.press("?")
+  for page in Page.all {
+    for line in text(page).lines() { expect screen.contains(line) }
+    screen = player.press(" ")
+  }
+
+  expect screen == screen_after("") and screen_after("?" + escape) == screen
+  expect screen_after("? " + left) == screen_after("?")
 }

@@ -19,3 +19,9 @@ pub fn printable_except(left_out: Str) -> Text {
 
   keys
 }
+
+// Keys that the game takes. They leave out y, so they agree to nothing.
+pub const game_keys = "hjkl\r[].,pt\tcbmdsrnq179?" + escape
+
+// Turns a generated number into one of them.
+pub fn key_for(choice: u8) -> Text { "{Char(game_keys.bytes[choice % game_keys.size])}" }

@@ -8,6 +8,7 @@ import ./inquiry { Inquiry }
 import ./puzzle
 import ./spread { Landing }
 import ./turn
+import ./view { time_per_season }
 
 pub data Player { app: App, session: ui.Session }
 
@@ -36,6 +37,16 @@ pub fn Player.press_at(edit self, name: Str, keys: Str) -> Text {
   @press(across + down + keys)
 }
 
+// Lets this many beats of playing go by.
+pub fn Player.wait(edit self, beats: Size) -> Text {
+  for _ in 0..beats {
+    @session.advance(time_per_season)
+    _ = @press("")
+  }
+
+  @press("")
+}
+
 // Every key draws the whole screen, so long tests use these two to get about without any.
 pub fn Player.jump_to(edit self, place: Place) {
   while @app.cursor.column != place.column {
@@ -50,6 +61,12 @@ pub fn Player.jump_to(edit self, place: Place) {
 pub fn Player.guess(edit self, landing: Landing) {
   @app.shift_year(i8(landing.year - @app.landing_year))
   @app.land_at(landing.place)
+}
+
+// The screen after these keys, in a new game of valley 1.
+pub fn screen_after(keys: Str) -> Text {
+  var player = Player.new()
+  player.press(keys)
 }
 
 // A player for each of these possible truths. They all have the dealt valley and its surveyed

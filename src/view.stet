@@ -13,7 +13,7 @@ import ./side_panel
 
 const screen_columns = 80
 const screen_rows = 24
-const time_per_season = 150ms
+pub const time_per_season = 150ms
 
 const cursor_keys: List<(tui.Key, Char, Direction)> = [
   (:left, 'h', :west),
