@@ -37,6 +37,13 @@ test "a survey that can't be made says why" {
   expect screen_after("sylsylsyls").contains("no surveys left")
 }
 
+test "with no surveys left, a repeat is still called a repeat, but the river isn't called barren" {
+  var player = Player.new(valley: 777)
+  for name in ["H8", "P6", "A1"] { _ = player.press_at(name, "sy") }
+  expect player.press_at("N6", "s").contains("That square has already been surveyed.")
+  expect player.press_at("K11", "s").contains("There are no surveys left.")
+}
+
 test "the question about a survey says how many are left" {
   var player = Player.new()
   for left in ["3 surveys", "2 surveys", "1 survey"] {

@@ -1,5 +1,6 @@
 // Playing through to a report. dialogs.tests checks the words of the ending for every landing.
 import ./calendar
+import ./keyboard { escape }
 import ./player { Player, screen_after }
 import ./reading { dialog_text }
 
@@ -46,6 +47,21 @@ test "a report of the right square in the wrong year isn't called the wrong plac
   lost = player.press_at("T7", "]\rry")
   expect dialog_text(lost).contains("ashore at T7 in 2020. Your report, T7 in 2021, gets 102")
   expect not lost.contains("wrong place")
+}
+
+test "the ending ignores the game's keys, and Esc plays the truth from its landing to today" {
+  var player = Player.new(valley: 777)
+  ending = player.press_at("K9", "]\rry")
+  for key in ["s", "b", "?", "p"] { expect player.press(key) == ending }
+  expect player.wait(2) == ending
+
+  closed = player.press(escape)
+  expect closed.contains("Truth: N8 in 2021") and closed.contains("Winter 2021")
+  expect player.wait(19).contains("Autumn 2026")
+
+  today = player.wait(1)
+  expect today.contains("Today")
+  expect today.lines().last() is some(line) and line.starts_with("Tab Report (K9 2021)")
 }
 
 test "after the report, the records mark the year of the landing that's on the map" {

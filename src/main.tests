@@ -3,6 +3,7 @@ import sockets { FakeSignals }
 import system { FakeEnv, FakeLog, FakeStdin, FakeStdout }
 import unix { FakeTerminal }
 import extra/tui
+import ./keyboard { left, right }
 
 with Env = FakeEnv { vars: Map(), arguments: ["1"] },
   Log = FakeLog.new(),
@@ -42,14 +43,36 @@ test "a valley's number has to be a whole number in range" {
   expect main() == 2
 }
 
-test "a game that starts on a small terminal says how large it has to be" {
+// Runs main with these keys and then Ctrl-C, and returns the last screen that it drew.
+fn last_screen(keys: Str) -> Text {
   run_as_written()
-  Terminal.columns = 60
-  Stdin.after(1s, "\x03")
+  if not keys.is_empty() { Stdin.after(1s, keys) }
+  Stdin.after(2s, "\x03")
   _ = main()
 
   (until_it_left, _) = Stdout.out.cut_bytes("\x1b[?1049l")
-  var screen = tui.Pane.new(60, 24, 0)
+  var screen = tui.Pane.new(Terminal.columns, Terminal.rows, 0)
   _ = screen.push(until_it_left)
-  expect screen.frame(0).text().contains("at least 80 by 24")
+  screen.frame(0).text()
+}
+
+test "a game that starts on a small terminal says how large it has to be" {
+  Terminal.columns = 60
+  expect last_screen("").contains("at least 80 by 24")
+}
+
+test "the game opens on the help, whose keys turn its pages and close it" {
+  steps: List<(Text, Text)> = [
+    ("", "(1 of 3)"),
+    (left, "(1 of 3)"),
+    ("\r", "How the weed spreads (2 of 3)"),
+    (right, "The map and the keys (3 of 3)"),
+    ("\r", "Today, the last day of 2026."),
+    ("? ", "(2 of 3)"),
+    ("?", "Today, the last day of 2026."),
+    ("?", "(1 of 3)"),
+  ]
+
+  last = each(0..steps.size)
+  expect last_screen(steps[..last + 1].map(step => step.0).join("")).contains(steps[last].1)
 }

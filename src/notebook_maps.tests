@@ -64,6 +64,17 @@ test "a map of today lasts through moves, Tab, refusals and a look at the notebo
   expect player.press_at("M9", "") == before
 }
 
+test "a digit ends a map of today only if its survey has a year to go to" {
+  var player = Player.new(valley: 777)
+  bare = player.press_at("K9", "]\rm5")
+  expect player.app.cursor == square("G3") and bare.contains("survey: bare")
+  expect bare.contains("Each square you've tried") and marks(bare) == ["K9 3"]
+
+  for (digit, name) in [("1", "N6"), ("6", "A12")] {
+    expect player.press(digit).contains("Spring 2023:") and player.app.cursor == square(name)
+  }
+}
+
 test "only one map of today shows at a time" {
   var player = player_with_two_that_fit()
   (first, second) = each(("c", "m"), ("m", "d"), ("d", "c"), ("d", "m"))

@@ -23,6 +23,20 @@ test "playing runs to today, can be paused, and starts again from the landing" {
   expect player.press("p").contains("Winter 2020")
 }
 
+test "with no guess, p plays every season on record, and notes no landing" {
+  var player = Player.new(valley: 777)
+  var screen = player.press("p")
+  for year in 2019..=2026 {
+    for season in ["Spring", "Summer", "Autumn", "Winter"] {
+      is_today = year == 2026 and season == "Winter"
+      expect screen.contains(if is_today { "Today" } else { "{season} {year}:" })
+      screen = player.wait(1)
+    }
+  }
+
+  expect player.press("b").contains("· 0 landings tried")
+}
+
 test "a history that's playing waits behind any box, and then plays on" {
   (opening, closing) =
     each(("?", escape), ("s", "n"), ("n", "n"), ("q", "n"), ("?q", "n"), ("s", "y"), ("b", "b"))
@@ -47,6 +61,13 @@ test "a history that's paused stays paused when the help or a question closes" {
   _ = player.wait(2)
   expect player.press(escape) == before and player.wait(2) == before
   expect before.contains("Winter 2021")
+}
+
+test "asking to report ends a history that's playing, even if the player backs out" {
+  var player = Player.new(valley: 777)
+  today = player.press_at("K9", "]\rprn")
+  expect today.contains("Today") and today.contains("212 patches, fits 3 of 6")
+  expect player.wait(5) == today
 }
 
 test "after any keys, a beat plays one season, unless it's paused or a box is open" (

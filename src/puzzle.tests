@@ -97,6 +97,8 @@ test "a valley that gives nothing away keeps its puzzle" {
   (number, surveys, fitting, winning) = each(
     (777, "N6 3, P2 2, H7 1, V11 1, G3 -, A12 -", "N8 2021, M9 2021, P12 2020", "N8 2021"),
     (35, "B4 3, G10 2, H16 1, C10 1, U5 -, Q6 -", "B5 2022, C5 2021, B6 2021", "B6 2021"),
+    (12, "P9 3, D4 2, A5 2, Q2 0, N16 -, B15 -", "J9 2020, K9 2020, K9 2021, K10 2020", "K10 2020"),
+    (19, "E6 3, M4 2, K9 2, K13 1, X12 -, F16 -", "E5 2021, D6 2020, D6 2021", "D6 2021"),
     (
       29,
       "E13 3, M7 2, N12 2, U13 0, W1 -, A5 -",
