@@ -15,8 +15,11 @@ import ./survey { Survey, Verdict }
 // Picks a number that's short enough to pass on to a friend.
 pub fn random_valley() -> ValleyNumber { u32(1 + Random.below(99_999)) }
 
+// The ways to leave a valley.
+pub type Exit = new_valley | quit
+
 // What can't be taken back, and so is asked about first.
-pub type Action = survey(Place) | report(Landing) | new_valley | quit
+pub type Action = survey(Place) | report(Landing) | leave(Exit)
 
 pub type Dialog = confirm(Action) | outcome | help(help.Page) | notebook(Scroll)
 
@@ -54,8 +57,7 @@ pub type App {
   pub notice: Text = "",
   pub dialog: Dialog? = none,
   // What the player has just agreed to. It's carried out as soon as the screen's code has returned.
-  pub agreed: Action? = none,
-  pub readonly has_quit: Bool = false,
+  pub readonly agreed: Action? = none,
 }
   // The histories that the title bar counts are never out of date.
   claim @open_histories == deduction.histories(@inquiry.valley, @inquiry.surveys)
@@ -290,9 +292,16 @@ pub fn App.ask_to_report(edit self) {
 }
 
 // Once the report is in, there's nothing to lose by leaving.
-pub fn App.ask_to_leave(edit self, action: Action) {
-  if @inquiry.report is none { @dialog = :confirm(action) } else { @agreed = action }
+pub fn App.ask_to_leave(edit self, exit: Exit) {
+  if @inquiry.report is none { @dialog = :confirm(:leave(exit)) } else { @agreed = :leave(exit) }
 }
+
+// Says yes to the question that's open.
+pub fn App.agree(edit self) {
+  if @dialog is some(:confirm(action)) { @agreed = action }
+}
+
+pub fn App.take_agreed(edit self) -> Action? { @agreed.take() }
 
 pub fn App.carry_out(edit self, action: Action) {
   // What the player agreed to is what's surveyed or reported, and it costs her nothing else.
@@ -308,7 +317,7 @@ pub fn App.carry_out(edit self, action: Action) {
   }
 
   // Only a new valley changes the notebook, and that empties it.
-  claim if action == :new_valley {
+  claim if action == :leave(:new_valley) {
     every landing: Landing { not @notebook.has(landing) }
   } else {
     identical(@notebook, old @notebook)
@@ -318,8 +327,8 @@ pub fn App.carry_out(edit self, action: Action) {
   match action {
     :survey(place) => @survey(place)
     :report(landing) => @report(landing)
-    :new_valley => self = App.new(random_valley())
-    :quit => @has_quit = true
+    :leave(:new_valley) => self = App.new(random_valley())
+    :leave(:quit) => {}  // The game stays as it is, and `turn.run` ends the program.
   }
 }
 

@@ -25,7 +25,7 @@ pub type Move =
   | toggle_decision
   | ask_to_survey
   | ask_to_report
-  | ask_to_leave(Action)
+  | ask_to_leave(Exit)
 
 fn App.make(edit self, move: Move) {
   match move {
@@ -45,7 +45,7 @@ fn App.make(edit self, move: Move) {
     :toggle_decision => @toggle_decision()
     :ask_to_survey => @ask_to_survey()
     :ask_to_report => @ask_to_report()
-    :ask_to_leave(action) => @ask_to_leave(action)
+    :ask_to_leave(exit) => @ask_to_leave(exit)
   }
 }
 

@@ -43,7 +43,7 @@ fn confirm(edit app: App, action: Action) {
   ui.dialog("confirm", title, gap: 1, () => {
     ui.text(detail)
     ui.label("y yes   n no", style: Style { bold: true })
-    if ui.is_pressed(:char('y')) { app.agreed = action }
+    if ui.is_pressed(:char('y')) { app.agree() }
     if ui.is_pressed(:char('n')) or ui.is_pressed(:escape) { app.dialog = none }
   })
 }
@@ -56,8 +56,8 @@ fn question(app: App, action: Action) -> (Text, Text) {
         + survey_advice(app, place),
     )
     :report(landing) => ("Report {landing.name()}?", report_advice(app, landing))
-    :new_valley => ("Start a new valley?", "This search will be lost.")
-    :quit => ("Quit?", "This search will be lost.")
+    :leave(:new_valley) => ("Start a new valley?", "This search will be lost.")
+    :leave(:quit) => ("Quit?", "This search will be lost.")
   }
 }
 
@@ -93,8 +93,8 @@ fn outcome(edit app: App) {
     ui.text(story)
     ui.label("Enter watch what really happened", style: Style { bold: true })
     if ui.is_pressed(:enter) or ui.is_pressed(:escape) { app.watch_the_truth() }
-    if ui.is_pressed(:char('n')) { app.agreed = :new_valley }
-    if ui.is_pressed(:char('q')) { app.agreed = :quit }
+    if ui.is_pressed(:char('n')) { app.ask_to_leave(:new_valley) }
+    if ui.is_pressed(:char('q')) { app.ask_to_leave(:quit) }
   })
 }
 

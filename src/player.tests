@@ -26,7 +26,7 @@ pub fn Player.press(edit self, keys: Str) -> Text { @frame_after(keys).text() }
 // The same, but with the colors.
 pub fn Player.frame_after(edit self, keys: Str) -> tui.Frame {
   @session.send_keys(keys, uses_alt: false)
-  @session.render((edit provider) => with ui.View = edit provider { turn.play(edit @app) })
+  @session.render((edit provider) => with ui.View = edit provider { turn.run(edit @app) })
 }
 
 // Walks the cursor to a square, and then types these keys.

@@ -4,8 +4,9 @@ import extra/term_ui as ui
 import ./app { App }
 import ./view
 
-pub fn play(edit app: App) {
+pub fn run(edit app: App) {
   view.show(edit app)
-  if app.agreed.take() is some(action) { app.carry_out(action) }
-  if app.has_quit { ui.quit() }
+  action = app.take_agreed() else return
+  app.carry_out(action)
+  if action == :leave(:quit) { ui.quit() }
 }

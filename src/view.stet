@@ -37,12 +37,12 @@ pub fn show(edit app: App) {
       ui.text("Ctrl-C quits.")
     } else {
       // Dialogs open in the middle of the terminal, so the game sits there too.
-      play(edit app, ((columns - screen_columns) / 2, (rows - screen_rows) / 2))
+      show_game(edit app, ((columns - screen_columns) / 2, (rows - screen_rows) / 2))
     }
   })
 }
 
-fn play(edit app: App, padding: (Size, Size)) {
+fn show_game(edit app: App, padding: (Size, Size)) {
   ui.column(padding: padding, () => draw_game(app))
   handle_keys(edit app)
   dialogs.show(edit app)
