@@ -36,6 +36,8 @@ pub type Layer =
   | tried       // how well the landings in the notebook fit
   | decision    // where a survey would tell apart the rows that fit
 
+// Other modules can't set a field, so that each change that a key makes is a `Move`, and the proofs
+// about moves cover it.
 pub type App {
   pub readonly number: ValleyNumber,
   pub readonly inquiry: Inquiry,
@@ -54,8 +56,8 @@ pub type App {
   // The year of the guess, or of the next one if there's none yet.
   pub readonly landing_year: LandingYear = 2020,
   // A message for the player, which lasts until her next key.
-  pub notice: Text = "",
-  pub dialog: Dialog? = none,
+  pub readonly notice: Text = "",
+  pub readonly dialog: Dialog? = none,
   // What the player has just agreed to. It's carried out as soon as the screen's code has returned.
   pub readonly agreed: Action? = none,
 }
@@ -261,6 +263,12 @@ fn App.toggle_layer(edit self, layer: Layer) {
   @go_to(calendar.today)
   if not was_showing { @layer = layer }
 }
+
+pub fn App.clear_notice(edit self) { @notice.clear() }
+
+pub fn App.show_help(edit self, page: help.Page) { @dialog = :help(page) }
+pub fn App.show_notebook(edit self, scroll: Scroll) { @dialog = :notebook(scroll) }
+pub fn App.close_dialog(edit self) { @dialog = none }
 
 pub fn App.ask_to_survey(edit self) {
   // The player is offered any survey that the inquiry would allow, or else given its reason.

@@ -6,7 +6,8 @@ pub spec fn App.looks_like(self, other: App) -> Bool {
   @inquiry.looks_like(other.inquiry) and identical(App { ..self, inquiry: other.inquiry }, other)
 }
 
-// All that the keys can do in an open game, without a y. Any new pub method that edits an App
+// All that the screen's keys and its timer do to an App. There's a case for each pub method that
+// edits one, apart from `take_agreed` and `carry_out`, which are for `turn.run`. Any new one
 // belongs here too.
 pub type Move =
   | move_cursor(Direction)
@@ -23,9 +24,15 @@ pub type Move =
   | toggle_comparing
   | toggle_tried
   | toggle_decision
+  | clear_notice
+  | show_help(help.Page)
+  | show_notebook(Scroll)
+  | close_dialog
   | ask_to_survey
   | ask_to_report
   | ask_to_leave(Exit)
+  | agree
+  | watch_the_truth
 
 fn App.make(edit self, move: Move) {
   match move {
@@ -43,9 +50,15 @@ fn App.make(edit self, move: Move) {
     :toggle_comparing => @toggle_comparing()
     :toggle_tried => @toggle_tried()
     :toggle_decision => @toggle_decision()
+    :clear_notice => @clear_notice()
+    :show_help(page) => @show_help(page)
+    :show_notebook(scroll) => @show_notebook(scroll)
+    :close_dialog => @close_dialog()
     :ask_to_survey => @ask_to_survey()
     :ask_to_report => @ask_to_report()
     :ask_to_leave(exit) => @ask_to_leave(exit)
+    :agree => @agree()
+    :watch_the_truth => @watch_the_truth()
   }
 }
 

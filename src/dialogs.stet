@@ -1,7 +1,7 @@
 // The boxes that open over the map.
 import extra/term_ui as ui
 import extra/tui { Style }
-import ./app { Action, App, Dialog }
+import ./app { Action, App }
 import ./deduction
 import ./grid { Place }
 import ./help
@@ -28,11 +28,11 @@ fn help_page(edit app: App, page: help.Page) {
     ui.spacer()
     ui.label("Space next   ← back   Esc play", style: Style { bold: true })
     if ui.is_pressed(:char(' ')) or ui.is_pressed(:enter) or ui.is_pressed(:right) {
-      app.dialog = page.next().map(next => Dialog.help(next))
+      if page.next() is some(next) { app.show_help(next) } else { app.close_dialog() }
     }
 
-    if ui.is_pressed(:left) { app.dialog = :help(page.previous() else page) }
-    if ui.is_pressed(:escape) or ui.is_pressed(:char('?')) { app.dialog = none }
+    if ui.is_pressed(:left) { app.show_help(page.previous() else page) }
+    if ui.is_pressed(:escape) or ui.is_pressed(:char('?')) { app.close_dialog() }
     if ui.is_pressed(:char('q')) { app.ask_to_leave(:quit) }
   })
 }
@@ -44,7 +44,7 @@ fn confirm(edit app: App, action: Action) {
     ui.text(detail)
     ui.label("y yes   n no", style: Style { bold: true })
     if ui.is_pressed(:char('y')) { app.agree() }
-    if ui.is_pressed(:char('n')) or ui.is_pressed(:escape) { app.dialog = none }
+    if ui.is_pressed(:char('n')) or ui.is_pressed(:escape) { app.close_dialog() }
   })
 }
 

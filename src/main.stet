@@ -43,7 +43,7 @@ fn run_on_screen(edit app: App) -> ui.Ending {
 fn main() -> u8 {
   options = cli.read<Options>("ashore") catch e { return cli.report(e) }
   var game = App.new(options.valley else app.random_valley())
-  game.dialog = :help(:briefing)
+  game.show_help(:briefing)
   ending = run_on_screen(edit game) catch e {
     return io.report(1, "ashore: can't use the terminal: {e}")
   }

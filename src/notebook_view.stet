@@ -14,7 +14,7 @@ pub fn show(edit app: App, place: Scroll) {
     ui.label(heading(app), style: Style { bold: true })
     rows = app.notebook.ranked(app.inquiry.surveys)
     if rows.is_empty() { empty_page() } else { list_rows(edit app, rows, place) }
-    if ui.is_pressed(:escape) or ui.is_pressed(:char('b')) { app.dialog = none }
+    if ui.is_pressed(:escape) or ui.is_pressed(:char('b')) { app.close_dialog() }
   })
 }
 
@@ -46,7 +46,7 @@ fn list_rows(edit app: App, rows: [Row], place: Scroll) {
     ui.label("row {place.selected + 1} of {rows.size}")
   })
 
-  if scrolled(place, rows.size) is some(next) { app.dialog = :notebook(next) }
+  if scrolled(place, rows.size) is some(next) { app.show_notebook(next) }
   if ui.is_pressed(:enter) { app.recall(place.selected) }
 }
 

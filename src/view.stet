@@ -88,7 +88,7 @@ fn status_line(app: App) {
 
 fn handle_keys(edit app: App) {
   ui.intercept_keys(_ => {
-    app.notice.clear()
+    app.clear_notice()
     false
   })
 
@@ -109,12 +109,12 @@ fn handle_keys(edit app: App) {
   if ui.is_pressed(:char('t')) { app.go_to(calendar.today) }
   if ui.is_pressed(:tab) { app.switch_guess() }
   if ui.is_pressed(:char('c')) { app.toggle_comparing() }
-  if ui.is_pressed(:char('b')) { app.dialog = :notebook(Scroll {}) }
+  if ui.is_pressed(:char('b')) { app.show_notebook(Scroll {}) }
   if ui.is_pressed(:char('m')) { app.toggle_tried() }
   if ui.is_pressed(:char('d')) { app.toggle_decision() }
   if ui.is_pressed(:char('s')) { app.ask_to_survey() }
   if ui.is_pressed(:char('r')) { app.ask_to_report() }
-  if ui.is_pressed(:char('?')) { app.dialog = :help(:briefing) }
+  if ui.is_pressed(:char('?')) { app.show_help(:briefing) }
   if ui.is_pressed(:char('n')) { app.ask_to_leave(:new_valley) }
   if ui.is_pressed(:char('q')) { app.ask_to_leave(:quit) }
 }
