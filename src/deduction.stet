@@ -27,9 +27,13 @@ pub fn histories(valley: Valley, surveys: [Survey]) -> List<Weed> {
   fitting(all_outcomes(valley), surveys)
 }
 
-// Today's valley for each landing that the player could pick.
-pub fn all_outcomes(valley: Valley) -> List<Weed> {
-  all_landings(valley).map(landing => spread.weed_today(valley, landing))
+// A landing, and the valley that it leaves today.
+pub data Outcome { landing: Landing, today: Weed }
+
+// There's one for each landing that the player could pick.
+pub fn all_outcomes(valley: Valley) -> List<Outcome> {
+  all_landings(valley)
+    .map(landing => Outcome { landing, today: spread.weed_today(valley, landing) })
 }
 
 pub fn all_landings(valley: Valley) -> List<Landing> {
@@ -43,18 +47,19 @@ pub fn all_landings(valley: Valley) -> List<Landing> {
   shore.flat_map(place => spread.landing_years.map(year => Landing { place, year }))
 }
 
-// The outcomes that agree with every survey. Landings with the same outcome count once, since
-// they win or lose together.
-pub fn fitting(outcomes: [Weed], surveys: [Survey]) -> List<Weed> {
+// The valleys that agree with every survey. Landings that leave the same one count once, since they
+// win or lose together.
+pub fn fitting(outcomes: [Outcome], surveys: [Survey]) -> List<Weed> {
   claim every today: Weed {
-    result.has(today) == (outcomes.has(today) and survey.fits(today, surveys))
+    result.has(today)
+      == (survey.fits(today, surveys) and any outcome in outcomes { outcome.today == today })
   }
 
   claim result.all_distinct(today => today)
 
   var found = List<Weed>()
-  for today in outcomes {
-    if survey.fits(today, surveys) { found.push_unique(today) }
+  for outcome in outcomes {
+    if survey.fits(outcome.today, surveys) { found.push_unique(outcome.today) }
   }
 
   found

@@ -3,7 +3,7 @@ part fairness
 
 import random
 import ./calendar
-import ./deduction
+import ./deduction { Outcome }
 import ./grid { Place }
 import ./inquiry { Inquiry }
 import ./spread { Landing, Weed }
@@ -21,9 +21,13 @@ const most_histories = inquiry.survey_allowance + 1
 const fewest_patches = 150
 const most_patches = 255
 
-// How many years younger than the landing the first survey's patch is meant to be.
-const shortest_trail = 2
-const longest_trail = 3
+// The first survey's patch is this many years younger than the landing, which gives the player a
+// short trail to follow back. But it's never younger than `least_first_age`.
+const trails = [2, 3]
+const least_first_age = 3
+
+// Opening surveys are at least this many steps apart, along the rows and columns.
+const survey_spacing = 4
 
 // A valley that has no puzzle in this many tries is dropped for the next one.
 const tries_per_valley = 200
@@ -39,8 +43,8 @@ spec fn suits_the_dealer(valley: Valley, source: Landing, surveys: [Survey]) -> 
 }
 
 pub fn deal(number: ValleyNumber) -> Inquiry {
-  // The opening surveys leave more than one history, but no more than the player can tell apart.
-  claim 2 <= deduction.histories(result.valley, result.surveys).size <= result.surveys_left() + 1
+  // The opening surveys leave three or more histories, but no more than the player can tell apart.
+  claim 3 <= deduction.histories(result.valley, result.surveys).size <= result.surveys_left() + 1
   claim result.surveys_left() == 3 and result.report is none
 
   // Knowing how valleys are dealt rules out none of them.
@@ -54,64 +58,54 @@ pub fn deal(number: ValleyNumber) -> Inquiry {
   var rng = random.new(number)
   loop {
     drawn = valley.generate(edit rng)
-    landings = deduction.all_landings(drawn)
     outcomes = deduction.all_outcomes(drawn)
     for _ in 0..tries_per_valley {
-      source = rng.choice(landings) else panic("a river has banks")
-      proposal = propose(drawn, source, edit rng) else continue
+      truth = rng.choice(outcomes) else panic("a river has banks")
+      proposal = propose(drawn, truth, edit rng) else continue
       histories = deduction.fitting(outcomes, proposal.surveys)
       if fewest_histories <= histories.size <= most_histories
-          and histories.all(today => could_be_true(today, landings, outcomes, proposal.surveys)) {
+          and histories.all(today => could_be_true(today, outcomes, proposal.surveys[0])) {
         return proposal
       }
     }
   }
 }
 
-// Whether `propose` could have given these surveys for one of the landings that leave this valley
-// today. Anything new that it asks of the truth has to be asked here too, or it's a hint.
-fn could_be_true(today: Weed, landings: [Landing], outcomes: [Weed], surveys: [Survey]) -> Bool {
-  if not is_well_spread(today) { return false }
-  for at, source in landings {
-    if outcomes[at] != today { continue }
-    for trail in shortest_trail..=longest_trail {
-      if surveys[0].age == oldest_age_shown(source, trail) { return true }
-    }
-  }
+// The ages that the first survey may show if this is the truth, one for each length of trail. There
+// are none if it can't be the truth. This is all that the dealer asks of the truth, and it asks the
+// same of every history that fits, so that it's no hint.
+fn first_ages(outcome: Outcome) -> List<Int> {
+  if not (fewest_patches <= outcome.today.patch_count() <= most_patches) { return [] }
 
-  false
+  trails.map(trail => max(calendar.age_today(outcome.landing.year) - trail, least_first_age))
 }
 
-fn is_well_spread(today: Weed) -> Bool { fewest_patches <= today.patch_count() <= most_patches }
+// Whether a landing that leaves this valley today could have been dealt this first survey.
+fn could_be_true(today: Weed, outcomes: [Outcome], first_survey: Survey) -> Bool {
+  first_survey.age is some(age)
+    and outcomes.any(outcome => outcome.today == today and first_ages(outcome).has(age))
+}
 
-fn propose(valley: Valley, source: Landing, edit rng: random.Rng) -> Inquiry? {
-  proved require valley.land.terrain(source.place).is_floodplain
+fn propose(valley: Valley, truth: Outcome, edit rng: random.Rng) -> Inquiry? {
+  proved require valley.land.terrain(truth.landing.place).is_floodplain
 
   claim if result is some(proposal) {
     proposal.valley == valley and proposal.surveys_left() == 3 and proposal.report is none
   }
 
-  today = spread.weed_today(valley, source)
-  if not is_well_spread(today) { return none }
-
-  Inquiry.new(valley, source, try opening_squares(valley, source, today, edit rng))
+  first_age = try rng.choice(first_ages(truth))
+  Inquiry.new(valley, truth.landing, try opening_squares(valley, truth.today, first_age, edit rng))
 }
 
-// The oldest patch that's shown is at least three years old, and at most three years younger than
-// the landing, which gives the player a short trail to follow back.
-fn oldest_age_shown(source: Landing, trail: Int) -> Int {
-  max(calendar.age_today(source.year) - trail, 3)
-}
-
-// The first survey is of that patch. The rest are younger or bare, and test what she finds.
+// The first survey is of the oldest patch that's shown. The rest are younger or bare, and test the
+// guesses that it leads to.
 fn opening_squares(
   valley: Valley,
-  source: Landing,
   today: Weed,
+  first_age: Int,
   edit rng: random.Rng,
 ) -> List<Place>? {
-  old_age = oldest_age_shown(source, rng.between(shortest_trail, longest_trail))
-  wanted_ages: List<Int?> = [old_age, old_age - 1, rng.between(1, 2), rng.below(2), none, none]
+  wanted_ages: List<Int?> = [first_age, first_age - 1, rng.between(1, 2), rng.below(2), none, none]
 
   var chosen = List<Place>()
   for age in wanted_ages {
@@ -128,5 +122,5 @@ fn opening_squares(
 }
 
 fn are_apart(a: Place, b: Place) -> Bool {
-  (a.column - b.column).abs() + (a.row - b.row).abs() >= 4
+  (a.column - b.column).abs() + (a.row - b.row).abs() >= survey_spacing
 }

@@ -67,9 +67,10 @@ test "each history that's counted has a true one's size, and a year that suits t
 // This asks the dealer itself, so it also sees a hint that nobody has written down. Each try has
 // at least one chance in eight of drawing the same ages.
 fn could_be_proposed(dealt: Inquiry, source: Landing) -> Bool {
+  truth = Outcome { landing: source, today: spread.weed_today(dealt.valley, source) }
   var rng = random.new(0)
   for _ in 0..200 {
-    proposal = propose(dealt.valley, source, edit rng) else continue
+    proposal = propose(dealt.valley, truth, edit rng) else continue
     if proposal.surveys.map(found => found.age) == dealt.surveys.map(found => found.age) {
       return true
     }
