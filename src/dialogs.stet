@@ -6,6 +6,7 @@ import ./deduction
 import ./grid { Place }
 import ./help
 import ./inquiry { Inquiry }
+import ./layout { screen_height, screen_width }
 import ./notebook_view
 import ./spread { Landing, weed_today }
 import ./survey
@@ -22,7 +23,7 @@ pub fn show(edit app: App) {
 
 fn help_page(edit app: App, page: help.Page) {
   title = "{help.title(page)} ({Int(page) + 1} of {help.Page.all.size})"
-  ui.dialog("help", title, width: :fixed(80), height: :fixed(24), () => {
+  ui.dialog("help", title, width: :fixed(screen_width), height: :fixed(screen_height), () => {
     ui.label("")
     ui.text(help.text(page))
     ui.spacer()

@@ -2,20 +2,24 @@
 import extra/term_ui as ui
 import extra/tui { Style }
 import ./app { App }
+import ./layout { row_width, screen_height, screen_width, screenful }
 import ./notebook { Row }
-import ./scroll { Scroll, screenful }
+import ./scroll { Scroll }
 import ./survey { Survey }
 
-// What the page's border leaves for a row.
-const row_width = 76
-
 pub fn show(edit app: App, place: Scroll) {
-  ui.dialog("notebook", "Notebook", width: :fixed(80), height: :fixed(24), () => {
-    ui.label(heading(app), style: Style { bold: true })
-    rows = app.notebook.ranked(app.inquiry.surveys)
-    if rows.is_empty() { empty_page() } else { list_rows(edit app, rows, place) }
-    if ui.is_pressed(:escape) or ui.is_pressed(:char('b')) { app.close_dialog() }
-  })
+  ui.dialog(
+    "notebook",
+    "Notebook",
+    width: :fixed(screen_width),
+    height: :fixed(screen_height),
+    () => {
+      ui.label(heading(app), style: Style { bold: true })
+      rows = app.notebook.ranked(app.inquiry.surveys)
+      if rows.is_empty() { empty_page() } else { list_rows(edit app, rows, place) }
+      if ui.is_pressed(:escape) or ui.is_pressed(:char('b')) { app.close_dialog() }
+    },
+  )
 }
 
 fn heading(app: App) -> Text {

@@ -1,8 +1,6 @@
 // The player's place in a list that may be longer than the screen. term_ui's own list pages by less
 // than a screenful.
-
-// How many of the notebook's rows fit on the screen.
-pub const screenful = 19
+import ./layout { screenful }
 
 pub data Scroll { selected: Size = 0, top: Size = 0 }
 

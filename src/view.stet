@@ -7,12 +7,11 @@ import ./captions
 import ./dialogs
 import ./grid { Direction }
 import ./inquiry { Inquiry }
+import ./layout { screen_height, screen_width }
 import ./map_view
 import ./scroll { Scroll }
 import ./side_panel
 
-const screen_columns = 80
-const screen_rows = 24
 pub const time_per_season = 150ms
 
 const cursor_keys: List<(tui.Key, Char, Direction)> = [
@@ -31,13 +30,13 @@ pub fn show(edit app: App) {
   claim never uses Inquiry.new
 
   ui.with_size((columns, rows) => {
-    if columns < screen_columns or rows < screen_rows {
+    if columns < screen_width or rows < screen_height {
       // The game waits, so that no key can spend anything unseen.
-      ui.text("Make the terminal at least {screen_columns} by {screen_rows} to see the valley.")
+      ui.text("Make the terminal at least {screen_width} by {screen_height} to see the valley.")
       ui.text("Ctrl-C quits.")
     } else {
       // Dialogs open in the middle of the terminal, so the game sits there too.
-      show_game(edit app, ((columns - screen_columns) / 2, (rows - screen_rows) / 2))
+      show_game(edit app, ((columns - screen_width) / 2, (rows - screen_height) / 2))
     }
   })
 }
@@ -51,7 +50,7 @@ fn show_game(edit app: App, padding: (Size, Size)) {
 }
 
 fn draw_game(app: App) {
-  ui.column(width: :fixed(screen_columns), height: :fixed(screen_rows), () => {
+  ui.column(width: :fixed(screen_width), height: :fixed(screen_height), () => {
     title_bar(app)
     ui.row(height: :fill, gap: 1, () => {
       ui.column(width: :fixed(map_view.columns), () => map_with_captions(app))
