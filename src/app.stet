@@ -6,7 +6,7 @@ import ./deduction
 import ./grid { Direction, Place }
 import ./help
 import ./inquiry { Inquiry, Refusal }
-import ./notebook { Notebook, Row }
+import ./notebook { Notebook, Entry }
 import ./puzzle { ValleyNumber }
 import ./scroll { Scroll }
 import ./spread { Landing, LandingYear, Weed }
@@ -34,7 +34,7 @@ pub type Layer =
   | guess
   | comparison  // where the two guesses differ
   | tried       // how well the landings in the notebook fit
-  | decision    // where a survey would tell apart the rows that fit
+  | decision    // where a survey would tell apart the entries that fit
 
 // Other modules can't set a field, so that each change that a key makes is a `Move`, and the proofs
 // about moves cover it.
@@ -82,11 +82,11 @@ pub fn App.with_inquiry(number: ValleyNumber, inquiry: Inquiry) -> App {
   }
 }
 
-// The notebook's rows that agree with every survey.
-pub fn App.fitting_rows(self) -> List<Row> { @notebook.fitting(@inquiry.surveys) }
+// The notebook's entries that agree with every survey.
+pub fn App.fitting_entries(self) -> List<Entry> { @notebook.fitting(@inquiry.surveys) }
 
 // How many histories fit the surveys, and aren't in the notebook.
-pub fn App.unfound(self) -> Size { @open_histories.size - @fitting_rows().size }
+pub fn App.unfound(self) -> Size { @open_histories.size - @fitting_entries().size }
 
 pub fn App.move_cursor(edit self, direction: Direction) {
   if @cursor.moved(direction, 1) is some(next) { @cursor = next }
@@ -205,7 +205,7 @@ pub fn App.shift_year(edit self, years: i8) {
   if @guess is some(landing) { @land_at(landing.place) }
 }
 
-// Closes the notebook, and makes one of its rows the guess again.
+// Closes the notebook, and makes one of its entries the guess again.
 pub fn App.recall(edit self, rank: Size) {
   claim identical(@inquiry, old @inquiry) and identical(@notebook, old @notebook)
   claim @other_guess == old @other_guess and @slot == old @slot
@@ -245,7 +245,7 @@ pub fn App.toggle_comparing(edit self) {
 pub fn App.toggle_tried(edit self) { @toggle_layer(:tried) }
 
 pub fn App.toggle_decision(edit self) {
-  found = @fitting_rows().size
+  found = @fitting_entries().size
   if found < 2 {
     return @notice.add(
       "Deciding takes two histories that fit every survey. "
@@ -257,7 +257,7 @@ pub fn App.toggle_decision(edit self) {
 }
 
 fn App.toggle_layer(edit self, layer: Layer) {
-  proved require layer != :decision or @fitting_rows().size >= 2
+  proved require layer != :decision or @fitting_entries().size >= 2
 
   was_showing = @layer == layer
   @go_to(calendar.today)
@@ -345,7 +345,11 @@ fn App.survey(edit self, place: Place) {
   remaining = deduction.histories(@inquiry.valley, @inquiry.surveys)
   ruled_out = @open_histories.size - remaining.size
   @open_histories = remaining
+
+  // This can't call `fitting_entries`. Like any method, that assumes App's claims, and the one
+  // about the decision map may be false until this line has run.
   if @layer == :decision and @notebook.fitting(@inquiry.surveys).size < 2 { @layer = :guess }
+
   @notice = "Survey of {place.name()}: {survey.age_words(found.age)}. "
     + "That rules out {ruled_out.with_noun("history", "histories")}."
 }

@@ -15,19 +15,19 @@ pub fn moves_note_only_guesses(edit game: App, move: Move) fails nothing {
 }
 
 // The heading never says that more were found than fit. When it says that they all were, reporting
-// one of those rows would win.
+// one of those entries would win.
 pub proof fn one_of_all_that_fit_wins(game: App) {
-  claim game.fitting_rows().size <= game.open_histories.size
-  claim if game.fitting_rows().size == game.open_histories.size {
-    any row in game.fitting_rows() { game.inquiry.would_win(row.first()) }
+  claim game.fitting_entries().size <= game.open_histories.size
+  claim if game.fitting_entries().size == game.open_histories.size {
+    any entry in game.fitting_entries() { game.inquiry.would_win(entry.first()) }
   }
 
-  // The rows are different histories among those counted, so as many of them must be all of them,
-  // and the truth is one.
+  // The entries are different histories among those counted, so as many of them must be all of
+  // them, and the truth is one.
   inquiry.the_truth_is_counted(game.inquiry)
   pigeonhole(
-    game.fitting_rows(),
-    row => row.today.value,
+    game.fitting_entries(),
+    entry => entry.today.value,
     deduction.histories(game.inquiry.valley, game.inquiry.surveys),
   )
 }

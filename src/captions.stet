@@ -1,4 +1,5 @@
-// The lines of text below the map.
+// The words around the map: the title bar's counts, the lines below the map and the hint beside
+// Tab.
 import ./app { App }
 import ./calendar
 import ./spread
@@ -74,8 +75,8 @@ fn unfound_line(app: App) -> Text {
 
 // At most four histories fit a valley that's dealt, so these take at most two lines.
 fn answer_lines(app: App) -> List<Text> {
-  answers = app.fitting_rows().map(row => {
-    "{row.first().short_name()}: {survey.age_words(row.today.value.age(app.cursor))}"
+  answers = app.fitting_entries().map(entry => {
+    "{entry.first().short_name()}: {survey.age_words(entry.today.value.age(app.cursor))}"
   })
 
   answers.chunks(2).map(pair => pair.join(" · "))

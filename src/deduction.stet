@@ -111,10 +111,25 @@ pub proof fn the_count_falls_as_foreseen(
   pigeonhole(agreeing, today => today, after)
 }
 
-// A survey of a square where two histories differ rules out at least one of them, whatever it
-// finds.
-pub proof fn a_survey_decides(one: Weed, other: Weed, found: Survey) {
+// It follows that whatever a survey finds where two open histories differ, fewer are open after it.
+pub proof fn a_survey_leaves_fewer(
+  valley: Valley,
+  earlier: [Survey],
+  later: [Survey],
+  found: Survey,
+  one: Weed,
+  other: Weed,
+) {
+  require later == earlier + [found]
+  require histories(valley, earlier).has(one)
+  require histories(valley, earlier).has(other)
   require one.age(found.place) != other.age(found.place)
 
-  claim found.judge(one) != :agrees or found.judge(other) != :agrees
+  claim histories(valley, later).size < histories(valley, earlier).size
+
+  // If any history is left, the count falls as foreseen for that one, which can't agree with both
+  // `one` and `other`.
+  if histories(valley, later).first() is some(survivor) {
+    the_count_falls_as_foreseen(valley, earlier, later, survivor, found.place)
+  }
 }

@@ -17,7 +17,7 @@ pub fn show(edit app: App) {
     :confirm(action) => confirm(edit app, action)
     :outcome => outcome(edit app)
     :help(page) => help_page(edit app, page)
-    :notebook(place) => notebook_view.show(edit app, place)
+    :notebook(scroll) => notebook_view.show(edit app, scroll)
   }
 }
 

@@ -39,7 +39,14 @@ fn narrow_down(edit search: Inquiry) {
   place = grid.places.first_where(square => open[0].age(square) != open[1].age(square)) else return
   spec earlier = search.surveys
   found = search.survey(place)
-  proof a_survey_leaves_fewer(search.valley, earlier, search.surveys, found, open[0], open[1])
+  proof deduction.a_survey_leaves_fewer(
+    search.valley,
+    earlier,
+    search.surveys,
+    found,
+    open[0],
+    open[1],
+  )
 }
 
 // Two open histories differ somewhere, and wherever they do can still be surveyed.
@@ -61,27 +68,4 @@ pub proof fn a_square_tells_them_apart(valley: Valley, surveys: [Survey], one: W
       one.age(grid.places[index]) != other.age(grid.places[index])
     }
   }
-}
-
-// Whatever a survey finds where two open histories differ, fewer are open after it.
-pub proof fn a_survey_leaves_fewer(
-  valley: Valley,
-  earlier: [Survey],
-  later: [Survey],
-  found: Survey,
-  one: Weed,
-  other: Weed,
-) {
-  require later == earlier + [found]
-  require deduction.histories(valley, earlier).has(one)
-  require deduction.histories(valley, earlier).has(other)
-  require one.age(found.place) != other.age(found.place)
-
-  claim deduction.histories(valley, later).size < deduction.histories(valley, earlier).size
-
-  (before, after) = (deduction.histories(valley, earlier), deduction.histories(valley, later))
-
-  // No history is opened again, and `one` and `other` can't both have stayed open.
-  prove every today in after { before.has(today) }
-  pigeonhole(after, today => today, before)
 }

@@ -4,7 +4,7 @@ import ./app { App }
 import ./calendar { Age, When }
 import ./grid { Direction, Place }
 import ./land { Terrain }
-import ./notebook { Row }
+import ./notebook { Entry }
 import ./spread { Weed }
 import ./survey { Survey, Verdict }
 import ./valley { Route, Valley }
@@ -36,7 +36,13 @@ const cursor_style = Style { color: :numbered(226), background: :numbered(16), r
 const patch_colors: [u8; calendar.year_count] = [53, 54, 91, 127, 128, 164, 165, 201]
 
 // What the tiles need, worked out once for the whole map.
-data Scene { now: Weed, before: Weed, other_today: Weed, origins: List<Place>, fitting: List<Row> }
+data Scene {
+  now: Weed,
+  before: Weed,
+  other_today: Weed,
+  origins: List<Place>,
+  fitting: List<Entry>,
+}
 
 fn Scene.new(app: App) -> Scene {
   before = if app.when.previous() is some(when) { app.weed_at(when) } else { spread.no_weed }
@@ -48,7 +54,7 @@ fn Scene.new(app: App) -> Scene {
     before,
     other_today: app.other_weed_today(),
     origins,
-    fitting: app.fitting_rows(),
+    fitting: app.fitting_entries(),
   }
 }
 
@@ -123,8 +129,8 @@ fn tried_tile(app: App, place: Place) -> Tile? {
   }
 }
 
-// Returns none if the rows all give the same answer here.
-fn decision_tile(fitting: [Row], place: Place) -> Tile? {
+// Returns none if the entries all give the same answer here.
+fn decision_tile(fitting: [Entry], place: Place) -> Tile? {
   count = notebook.answers(fitting, place).size
   if count < 2 { return none }
   if count < fitting.size { return Tile { left: numeral(count), style: colored(16, 74) } }

@@ -9,21 +9,21 @@ import ./valley { Valley }
 
 // One history: the valley that it leaves today, and the landings that leave it, in the order tried.
 // The valley is kept since running hundreds of landings again would make each key wait.
-pub data Row { today: Frozen<Weed>, landings: List<Landing> } where not landings.is_empty()
+pub data Entry { today: Frozen<Weed>, landings: List<Landing> } where not landings.is_empty()
 
-// The landing that the row is named for.
-pub fn Row.first(self) -> Landing { @landings[0] }
+// The landing that the entry is named for.
+pub fn Entry.first(self) -> Landing { @landings[0] }
 
-// The different things that a survey of this square could find, if one of these rows is true.
-pub fn answers(rows: [Row], place: Place) -> List<Age?> {
+// The different things that a survey of this square could find, if one of these entries is true.
+pub fn answers(entries: [Entry], place: Place) -> List<Age?> {
   claim every age: Age? {
-    result.has(age) == any row in rows { row.today.value.age(place) == age }
+    result.has(age) == any entry in entries { entry.today.value.age(place) == age }
   }
 
   claim result.all_distinct(age => age)
 
   var different = List<Age?>()
-  for row in rows { different.push_unique(row.today.value.age(place)) }
+  for entry in entries { different.push_unique(entry.today.value.age(place)) }
   different
 }
 
@@ -31,25 +31,25 @@ pub fn answers(rows: [Row], place: Place) -> List<Age?> {
 pub type Notebook {
   pub readonly valley: Valley,
   // In the order in which they were first tried.
-  rows: List<Row> = [],
+  entries: List<Entry> = [],
 }
-  // Each row's valley is the one that its landings leave, and each of those could be reported.
-  claim every row in @rows {
-    every landing in row.landings {
+  // Each entry's valley is the one that its landings leave, and each of those could be reported.
+  claim every entry in @entries {
+    every landing in entry.landings {
       @valley.land.terrain(landing.place).is_floodplain
-        and spread.weed_today(@valley, landing) == row.today.value
+        and spread.weed_today(@valley, landing) == entry.today.value
     }
   }
 
-  // No history has two rows, and no landing is noted twice.
-  claim @rows.all_distinct(row => row.today.value)
-  claim every row in @rows { row.landings.all_distinct(landing => landing) }
+  // No history has two entries, and no landing is noted twice.
+  claim @entries.all_distinct(entry => entry.today.value)
+  claim every entry in @entries { entry.landings.all_distinct(landing => landing) }
 
 pub spec fn Notebook.has(self, landing: Landing) -> Bool {
-  any row in @rows { row.landings.has(landing) }
+  any entry in @entries { entry.landings.has(landing) }
 }
 
-pub spec fn Notebook.size(self) -> Int { @rows.sum(row => row.landings.size) }
+pub spec fn Notebook.size(self) -> Int { @entries.sum(entry => entry.landings.size) }
 
 pub fn Notebook.new(valley: Valley) -> Notebook {
   claim result.valley == valley and result.size() == 0
@@ -67,47 +67,47 @@ pub fn Notebook.note(edit self, landing: Landing) {
   claim @valley == old @valley
 
   today = spread.weed_today(@valley, landing)
-  if @rows.find_where(row => row.today.value == today) is some(at) {
-    @rows[at].landings.push_unique(landing)
+  if @entries.find_where(entry => entry.today.value == today) is some(at) {
+    @entries[at].landings.push_unique(landing)
   } else {
-    @rows.push(Row { today: Frozen.of(today), landings: [landing] })
+    @entries.push(Entry { today: Frozen.of(today), landings: [landing] })
   }
 }
 
 pub fn Notebook.landing_count(self) -> Size {
   claim result == @size()
 
-  @rows.sum(row => row.landings.size)
+  @entries.sum(entry => entry.landings.size)
 }
 
-// Rows that agree with more surveys come first, and ties go to the first tried.
-pub fn Notebook.ranked(self, surveys: [Survey]) -> List<Row> {
-  claim is_permutation(result, @rows)
+// Entries that agree with more surveys come first, and ties go to the first tried.
+pub fn Notebook.ranked(self, surveys: [Survey]) -> List<Entry> {
+  claim is_permutation(result, @entries)
   claim every at in 1..result.size {
     survey.count_agreeing(result[at - 1].today.value, surveys)
       >= survey.count_agreeing(result[at].today.value, surveys)
   }
 
-  @rows.sorted_by(row => -survey.count_agreeing(row.today.value, surveys))
+  @entries.sorted_by(entry => -survey.count_agreeing(entry.today.value, surveys))
 }
 
-// The rows that agree with every survey, in the order tried.
-pub fn Notebook.fitting(self, surveys: [Survey]) -> List<Row> {
+// The entries that agree with every survey, in the order tried.
+pub fn Notebook.fitting(self, surveys: [Survey]) -> List<Entry> {
   // Each is a different history that the title bar counts, and no tried one that fits is left out.
-  claim result.all_distinct(row => row.today.value)
-  claim every row in result {
-    @has(row.first())
-      and row.today.value == spread.weed_today(@valley, row.first())
-      and deduction.histories(@valley, surveys).has(row.today.value)
+  claim result.all_distinct(entry => entry.today.value)
+  claim every entry in result {
+    @has(entry.first())
+      and entry.today.value == spread.weed_today(@valley, entry.first())
+      and deduction.histories(@valley, surveys).has(entry.today.value)
   }
 
   claim every landing: Landing {
     if @has(landing) and survey.fits(spread.weed_today(@valley, landing), surveys) {
-      any row in result { row.landings.has(landing) }
+      any entry in result { entry.landings.has(landing) }
     }
   }
 
-  @rows.filter(row => survey.fits(row.today.value, surveys))
+  @entries.filter(entry => survey.fits(entry.today.value, surveys))
 }
 
 // A year that was tried on some square, and how many surveys that landing agrees with.
@@ -138,6 +138,6 @@ fn Notebook.count_agreeing(self, landing: Landing, surveys: [Survey]) -> Size? {
       none
     }
 
-  row = try @rows.first_where(row => row.landings.has(landing))
-  survey.count_agreeing(row.today.value, surveys)
+  entry = try @entries.first_where(entry => entry.landings.has(landing))
+  survey.count_agreeing(entry.today.value, surveys)
 }

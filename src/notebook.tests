@@ -1,10 +1,10 @@
 import ./fixtures { square }
 import ./player { Player }
 
-// Each row's landings, from the top.
+// Each entry's landings, from the top.
 fn noted(player: Player) -> List<Text> {
-  rows = player.app.notebook.ranked(player.app.inquiry.surveys)
-  rows.map(row => row.landings.map(tried => tried.name()).join(", "))
+  entries = player.app.notebook.ranked(player.app.inquiry.surveys)
+  entries.map(entry => entry.landings.map(tried => tried.name()).join(", "))
 }
 
 test "each landing is noted once, in either guess, by Enter or by changing its year" {

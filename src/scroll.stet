@@ -1,5 +1,5 @@
-// The player's place in a list that may be longer than the screen. term_ui's own list pages by less
-// than a screenful.
+// Where the player is in a list that may be longer than the screen. term_ui's own list pages by
+// less than a screenful.
 import ./layout { screenful }
 
 pub data Scroll { selected: Size = 0, top: Size = 0 }
