@@ -1,10 +1,13 @@
 // The example in README.md.
+import ./keyboard { escape }
 import ./player { Player }
+import ./reading { dialog_text, lines_in, marks, tile }
 
 // A valley's number can be passed to a friend, so it has to give the same puzzle in every build.
-test "valley 777 looks as it does in README.md" {
+test "valley 777 plays as it does in README.md, to a win" {
   var player = Player.new(valley: 777)
-  shown = player.press_at("K9", "]\rt").lines().map(line => "{line.trim_end()}").join("\n")
+  player.app.show_help(:briefing)  // as main does
+  shown = player.press(escape + "hh\r]t").lines().map(line => "{line.trim_end()}").join("\n")
   expect shown == """
     Where the Weed Came Ashore · valley 777         3 histories fit · 3 surveys left
        A B C D E F G H I J K L M N O P Q R S T U V W X  Year age flood  mower   wind
@@ -31,4 +34,23 @@ test "valley 777 looks as it does in README.md" {
     arrows move  Enter land  [ ] year  , . season  p play  t today  1-9 to a survey
     Tab Guess B  c compare  s survey  r report  n new  ? help  q quit
     """
+
+  expect lines_in(player.press("lllk\rb"), :notebook)[..5] == [
+    "Found 1 of 3 that fit · 3 landings tried",
+    "  Survey    123456",
+    "> N8 2021   ✓✓✓✓✓✓ (6)",
+    "  K9 2021   ✓✗✓✓✗✗ (3)",
+    "  K9 2020   ✓✗✗✓✗✗ (2)",
+  ]
+
+  expect marks(player.press("bhj\rm")) == ["N8 6", "K9 3", "M9 6"]
+  expect tile(player.press("d"), "P6") == "2!"
+  expect dialog_text(player.press("lllkkks"))
+    .contains("It will rule out 2 of the 3 histories that fit.")
+  expect player.press("y").contains("Survey of P6: 2 years. That rules out 2 histories.")
+  expect lines_in(player.press("b"), :notebook)[2..4]
+    == ["> N8 2021   ✓✓✓✓✓✓✓ (7)", "  M9 2021   ✓✓✓✓✓✓✗ (6)"]
+  expect player.press("\rry").contains("You found the source")
+  _ = player.press("q")
+  expect player.session.has_quit()
 }
